@@ -1,0 +1,20 @@
+# Notes
+
+## Open questions about the spec
+The spec is silent on each of these. The program does what follows the question until the owner says otherwise.
+
+- **Which link is refused when several close a loop together?** Choosing the first or the last would depend on the sheets' numbers, so all the links of that loop are refused. To refuse as little as that allows, continuations are settled before cross-references, and loops of fewer links before loops of more. A link that only leads into a loop is kept.
+- **When two entries are one person, are their fathers one person too?** No, unless a reference says so. Even under the same name they stay two people, and are reported as a conflict.
+- **Which side of a conflict is believed?** Neither is dropped. Lines of descent run through both, and are marked as disputed.
+- **Whose ancestry is it?** Sheet 1 can't be special, since sheets may be renumbered. Everyone who is nobody's parent is a subject, so charts that don't meet give several subjects.
+- **What if the old reader and the new one disagree?** The sheet is named, and no ancestry is printed.
+- **What does a sheet look like?** The spec gives no format, so README.md defines one.
+
+## Rules that must always hold
+1. A person's father has twice their number, and their mother the next number, on every sheet.
+2. Two entries are one person only if references join them, never because of their names. Every reference joins its two entries, or is reported.
+3. Nobody is their own ancestor. A link is refused only for a real loop, and the loop is shown.
+4. Renumbering the sheets and their references, or naming the files in another order, never changes a relationship.
+5. Every ancestor is listed once, and every line of descent is printed once.
+6. No conflicting parent claim is hidden.
+7. No sheet is used unless the old reader and the new one read it the same way.
