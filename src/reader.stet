@@ -1,0 +1,92 @@
+// The new reader of single sheets, which replaces the one in legacy/pedigree_sheet.py.
+import ./sheet { Entry, Number, Place, Reference, Sheet, child_number }
+
+const max_digits = 18
+
+pub table Problem | message: Str {
+  no_heading      | "expected a heading such as 'Sheet 1'"
+  no_entries      | "the sheet has no entries"
+  bad_number      | "expected an entry such as '1. Anna Lind', with a number of up to 18 digits"
+  no_name         | "the entry has no name (write ? if it's unknown)"
+  bad_reference   | "expected 'continued on sheet N' or 'same as sheet N no. M' after the |"
+  repeated_number | "an earlier entry has this number"
+  no_child        | "this person's child, who has half the number, isn't on the sheet"
+}
+
+// Why a text isn't a sheet. Lines count from 1.
+pub data Malformed { line: Int, problem: Problem }
+
+// A line that's neither blank nor a comment, without the spaces around it.
+type Row { line: Int, text: Str }
+
+pub fn read_sheet(text: Str) -> Sheet {
+  rows = rows_of(text)
+  heading = rows.first() else fail Malformed { line: 1, problem: :no_heading }
+  number = read_heading(heading.text) else fail heading.malformed(:no_heading)
+  if rows.size == 1 { fail heading.malformed(:no_entries) }
+
+  var entries = List<Entry>(), line_of = Map<Number, Int>()
+  for row in rows[1..] {
+    entry = read_entry(row.text) catch problem { fail row.malformed(problem) }
+    if line_of.has(entry.number) { fail row.malformed(:repeated_number) }
+    line_of[entry.number] = row.line
+    entries.push(entry)
+  }
+
+  for parent, line in line_of {
+    if child_number(parent) is some(child) and not line_of.has(child) {
+      fail Malformed { line, problem: :no_child }
+    }
+  }
+
+  Sheet { number, entries }
+}
+
+fn Row.malformed(self, problem: Problem) -> Malformed { Malformed { line: @line, problem } }
+
+fn rows_of(text: Str) -> List<Row> {
+  var rows = List<Row>()
+  for index, line in text.lines() {
+    trimmed = line.trim()
+    if trimmed.is_empty() or trimmed.starts_with("#") { continue }
+    rows.push(Row { line: index + 1, text: trimmed })
+  }
+
+  rows
+}
+
+fn read_heading(text: Str) -> Number? {
+  ["Sheet", digits] = text.words().list() else return none
+  read_number(digits)
+}
+
+fn read_entry(text: Str) -> Entry {
+  (digits, some(rest)) = text.cut('.') else fail Problem.bad_number
+  number = read_number(digits) else fail Problem.bad_number
+  (name, fields) = rest.cut('|')
+  if name.trim().is_empty() { fail Problem.no_name }
+
+  var references = List<Reference>()
+  if fields is some(written) {
+    for field in written.split('|') {
+      references.push(read_reference(field) else fail Problem.bad_reference)
+    }
+  }
+
+  Entry { number, name: name.trim(), references }
+}
+
+fn read_reference(text: Str) -> Reference? {
+  match text.words().list() {
+    ["continued", "on", "sheet", page] => :continued_on(try read_number(page))
+    ["same", "as", "sheet", page, "no.", number] => {
+      :same_as(Place { sheet: try read_number(page), number: try read_number(number) })
+    }
+    else => none
+  }
+}
+
+fn read_number(digits: Str) -> Number? {
+  if digits.size > max_digits { return none }
+  Number.of(try digits.parse_digits(10))
+}

@@ -1,0 +1,19 @@
+// One sheet of a chart, as it's written.
+
+// A sheet's or an entry's number. With at most 18 digits, a parent's number fits in an Int too.
+pub type Number = Int where 1 <= it <= 999_999_999_999_999_999
+
+// Where an entry is written.
+pub data Place { sheet: Number, number: Number }
+
+pub type Reference = continued_on(Number) | same_as(Place)
+pub data Entry { number: Number, name: Text, references: List<Reference> = [] }
+pub data Sheet { number: Number, entries: List<Entry> }
+
+// Returns the number of the person whose parent this is. No. 1 has no child on its sheet.
+pub fn child_number(parent: Number) -> Number? {
+  claim (result is none) == (parent == 1)
+  claim if result is some(child) { parent == 2 * child or parent == 2 * child + 1 }
+
+  Number.of(parent / 2)
+}
