@@ -1,0 +1,1 @@
+# files: legacy/pedigree_sheet.py
