@@ -6,7 +6,20 @@ pub type Number = Int where 1 <= it <= 999_999_999_999_999_999
 // Where an entry is written.
 pub data Place { sheet: Number, number: Number }
 
+pub Place is Shown {
+  fn text(self) -> Text { "{@sheet}:{@number}" }
+}
+
 pub type Reference = continued_on(Number) | same_as(Place)
+
+// The entry that a reference names. A continuation sheet starts again at no. 1.
+pub fn Reference.target(self) -> Place {
+  match self {
+    :continued_on(page) => Place { sheet: page, number: 1 }
+    :same_as(place) => place
+  }
+}
+
 pub data Entry { number: Number, name: Text, references: List<Reference> = [] }
 pub data Sheet { number: Number, entries: List<Entry> }
 

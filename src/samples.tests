@@ -1,0 +1,8 @@
+// Helpers that several modules' tests share.
+import ./chart { Chart }
+import ./reader { read_sheet }
+
+// Makes a chart from sheets that are written on one line each, with "; " between their entries.
+pub fn chart_of(sheets: [Str]) -> Chart {
+  Chart.of(sheets.map(text => read_sheet(text.replace("; ", "\n"))))
+}
