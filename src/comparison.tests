@@ -4,10 +4,7 @@ import ./sheet { Entry, Number, Reference }
 const sample =
   "# Ekeby\nSheet 1\n1. Anna\n2. Göran | continued on sheet 2\n5. ? | same as sheet 3 no. 4\n"
 
-// A rejected text is fine here, but a disagreement fails the test.
-fn expect_agreement(text: Str) {
-  _ = read_with_both(text) catch Malformed(_) { return }
-}
+fn expect_agreement(text: Str) { expect read_with_old(text) == read_with_new(text) }
 
 expect read_with_both(sample) == read_sheet(sample)
 expect read_with_both("Sheet 1\n2. B") fails Malformed { line: 2, problem: :no_child }
