@@ -1,0 +1,61 @@
+import ./samples { chart_of }
+
+// Returns the refused links of each loop, as in "1:2>2:1 2:2>1:1".
+fn refusals(sheets: [Str]) -> List<Text> {
+  drawn = chart_of(sheets)
+  find_loops(drawn).map(found => {
+    links = found.refused.map(at => drawn.links[at])
+    links.map(link => "{drawn.slots[link.from].place}>{link.reference.target()}").sorted().join(" ")
+  })
+}
+
+test "an ancestor on two lines isn't a loop, even in different generations" {
+  expect refusals(["Sheet 1; 1. A; 2. B; 3. C; 6. B | same as sheet 1 no. 2"]).is_empty()
+}
+
+test "references that go round without a climb aren't a loop" {
+  expect refusals([
+    "Sheet 1; 1. A | same as sheet 1 no. 1 | same as sheet 2 no. 1",
+    "Sheet 2; 1. A | same as sheet 1 no. 1",
+  ]).is_empty()
+}
+
+test "nobody is their own father or grandmother, whichever entry says so" {
+  expect refusals(["Sheet 1; 1. A; 2. B | continued on sheet 1"]) == ["1:2>1:1"]
+  expect refusals(["Sheet 1; 1. A | same as sheet 1 no. 5; 2. B; 5. C"]) == ["1:1>1:5"]
+}
+
+test "a cross-reference is refused in place of the continuation that it loops through" {
+  expect refusals([
+    "Sheet 1; 1. A; 2. B | continued on sheet 2",
+    "Sheet 2; 1. B; 2. C | same as sheet 1 no. 1",
+  ]) == ["2:2>1:1"]
+}
+
+test "links that only make a loop together are refused together" {
+  expect refusals([
+    "Sheet 1; 1. A; 2. B | continued on sheet 2",
+    "Sheet 2; 1. B; 2. C | continued on sheet 3",
+    "Sheet 3; 1. C; 2. A | continued on sheet 1",
+  ]) == ["1:2>2:1 2:2>3:1 3:2>1:1"]
+}
+
+test "a link that's written at both ends is refused at both" {
+  expect refusals(["Sheet 1; 1. A | same as sheet 1 no. 2; 2. B | same as sheet 1 no. 1"])
+    == ["1:1>1:2", "1:2>1:1"]
+}
+
+test "links that lead into a loop are kept" {
+  expect refusals([
+    "Sheet 1; 1. A; 2. B | same as sheet 1 no. 1",
+    "Sheet 2; 1. A | same as sheet 1 no. 1 | same as sheet 3 no. 1",
+    "Sheet 3; 1. A | same as sheet 1 no. 1",
+  ]) == ["1:2>1:1"]
+}
+
+test "a longer loop is found once a shorter one is gone" {
+  expect refusals([
+    "Sheet 1; 1. A; 2. B | same as sheet 1 no. 1; 3. C | same as sheet 2 no. 1",
+    "Sheet 2; 1. C; 2. D | same as sheet 1 no. 1",
+  ]) == ["1:2>1:1", "1:3>2:1 2:2>1:1"]
+}
