@@ -1,7 +1,7 @@
 // Joins a chart's slots into people.
 import graph
 import ./chart { Chart, Link, Parentage }
-import ./loops { Loop, find_loops }
+import ./loops { Loop, find_loops, refused_links }
 import ./merging { merge }
 
 // A person is named by the index of the first slot that holds them.
@@ -20,8 +20,8 @@ pub fn Family.join(take chart: Chart) -> Family {
 }
 
 fn kept_links(links: [Link], loops: [Loop]) -> List<Link> {
-  var refused = Set<Size>(), kept = List<Link>()
-  for found in loops { refused.extend(found.refused) }
+  refused = refused_links(loops)
+  var kept = List<Link>()
   for at, link in links {
     if not refused.has(at) { kept.push(link) }
   }

@@ -15,6 +15,12 @@ pub type Move = climb(Parentage) | cross(Size)
 // The links that were refused because of one loop, and its moves from child to parent.
 pub data Loop { refused: List<Size>, moves: List<Move> }
 
+pub fn refused_links(loops: [Loop]) -> Set<Size> {
+  var refused = Set<Size>()
+  for found in loops { refused.extend(found.refused) }
+  refused
+}
+
 // What has been decided about a link. Only links that are kept or on trial can be crossed.
 type Status = waiting | on_trial | kept | refused
 

@@ -12,6 +12,15 @@ pub Place is Shown {
 
 pub type Reference = continued_on(Number) | same_as(Place)
 
+pub Reference is Shown {
+  fn text(self) -> Text {
+    match self {
+      :continued_on(page) => "continued on sheet {page}"
+      :same_as(place) => "same as sheet {place.sheet} no. {place.number}"
+    }
+  }
+}
+
 // The entry that a reference names. A continuation sheet starts again at no. 1.
 pub fn Reference.target(self) -> Place {
   match self {

@@ -1,0 +1,126 @@
+// Puts a family into words. Each section begins with a blank line.
+import big { Nat }
+import printf
+import ./chart { Parentage }
+import ./conflicts { disputed_ties, mixed_roles, rival_parents }
+import ./descent { Descent, number_on_one_sheet }
+import ./family { Family }
+import ./loops { refused_links }
+
+pub type Report {
+  joined: read Family,
+  descent: Descent,
+  labels: List<Text>,  // for each slot, as in "Anna Lind [1:1]"
+}
+
+pub fn Report.of(joined: Family) -> Report {
+  labels =
+    joined.chart.slots.map(slot => "{printf.replace_control_chars(slot.name)} [{slot.place}]")
+  Report { joined, descent: Descent.of(joined), labels }
+}
+
+fn heading(title: Str, count: Int) -> Text { "\n{title} ({count})\n" }
+
+// The subjects and the distinct ancestors, each with their other entries.
+pub fn Report.people(self) -> Text {
+  counts = @descent.line_counts(@joined)
+  var other_entries = List<Text>.filled(@labels.size, "")
+  for slot, person in @joined.person_of {
+    if slot != person { other_entries[person].add("    also {@labels[slot]}\n") }
+  }
+
+  var subjects = List<Text>(), ancestors = List<Text>()
+  for person in @joined.people() {
+    lines = if counts[person] == Nat.from_u64(1) { "" } else { ", on {counts[person]} lines" }
+    text = "  {@labels[person]}{lines}\n{other_entries[person]}"
+    if @joined.is_subject(person) { subjects.push(text) } else { ancestors.push(text) }
+  }
+
+  heading("Subjects", subjects.size)
+    + subjects.join("")
+    + heading("Distinct ancestors", ancestors.size)
+    + ancestors.join("")
+}
+
+// Everything that's wrong with the charts, or none if nothing is.
+pub fn Report.problems(self) -> Text? {
+  text = @conflicts() + @refusals() + @loose_ends()
+  if text.is_empty() { none } else { text }
+}
+
+fn Report.conflicts(self) -> Text {
+  var found = List<Text>()
+  for group in rival_parents(@joined) {
+    tie = @joined.between_people(group[0])
+    found.push("  {@labels[tie.child]} has different {tie.role.name}s:\n{@statements(group)}")
+  }
+
+  for group in mixed_roles(@joined) {
+    tie = @joined.between_people(group[0])
+    found.push("  {@labels[tie.parent]} is both a father and a mother:\n{@statements(group)}")
+  }
+
+  if found.is_empty() { return "" }
+  heading("Conflicting parent claims", found.size) + found.join("")
+}
+
+fn Report.statements(self, parentages: [Parentage]) -> Text {
+  parentages
+    .map(up => "    {@labels[up.child]} has the {up.role.name} {@labels[up.parent]}\n")
+    .join("")
+}
+
+fn Report.refusals(self) -> Text {
+  refused = refused_links(@joined.loops)
+  if refused.is_empty() { return "" }
+
+  var text = heading("Refused links", refused.size)
+  for found in @joined.loops {
+    // The story is easiest to follow from a child to a parent.
+    start = found.moves.find_where(move => move is :climb(_)) else panic("a loop has a climb")
+    for at, move in found.moves[start..] + found.moves[..start] {
+      match move {
+        :climb(up) => {
+          if at == 0 {
+            text.add("  {@labels[up.child]} would be their own ancestor:\n")
+          }
+
+          text.add(@statements([up]))
+        }
+        :cross(index) => {
+          link = @joined.chart.links[index]
+          verdict = if refused.has(index) { "  <- refused" } else { "" }
+          text.add("    {@labels[link.from]} | {link.reference}{verdict}\n")
+        }
+      }
+    }
+  }
+
+  text
+}
+
+fn Report.loose_ends(self) -> Text {
+  ends = @joined.chart.loose_ends
+  if ends.is_empty() { return "" }
+  heading("References to missing entries", ends.size)
+    + ends.map(end => "  {@labels[end.from]} | {end.reference}\n").join("")
+}
+
+// Passes the text on a line at a time, since there may be more than would fit in memory.
+pub fn Report.write_lines<E>(self, add: fn([u8]) fails E) {
+  disputed = disputed_ties(@joined)
+  counts = @descent.line_counts(@joined)
+  ancestors = @joined.people().filter(person => not @joined.is_subject(person))
+  var total = Nat.zero()
+  for ancestor in ancestors { total = total.add(counts[ancestor]) }
+
+  add("\nLines of descent ({total})\n")
+  for ancestor in ancestors {
+    @descent.each_line(ancestor, line => {
+      var text = "  no. {number_on_one_sheet(line)}: {@labels[ancestor]}"
+      for tie in line { text.add(" > {@labels[tie.child]}") }
+      if line.any(tie => disputed.has(tie)) { text.add(" (disputed)") }
+      add(text + "\n")
+    })
+  }
+}

@@ -1,0 +1,85 @@
+import ./samples { family_of }
+
+fn lines_text(joined: Family) -> Text {
+  var out = List<u8>()
+  Report.of(joined).write_lines(bytes => out.extend(bytes))
+  out.utf8_lossy()
+}
+
+test "a repeated ancestor is listed once, with each entry and each line" {
+  joined = family_of(["Sheet 1; 1. A; 2. B; 3. C; 4. Per; 6. Pehr | same as sheet 1 no. 4"])
+  expect Report.of(joined).problems() is none
+  expect Report.of(joined).people() + lines_text(joined) == """
+
+    Subjects (1)
+      A [1:1]
+
+    Distinct ancestors (3)
+      B [1:2]
+      C [1:3]
+      Per [1:4], on 2 lines
+        also Pehr [1:6]
+
+    Lines of descent (4)
+      no. 2: B [1:2] > A [1:1]
+      no. 3: C [1:3] > A [1:1]
+      no. 4: Per [1:4] > B [1:2] > A [1:1]
+      no. 6: Per [1:4] > C [1:3] > A [1:1]
+
+    """
+}
+
+test "conflicts quote each claim, and the lines through them are disputed" {
+  joined = family_of([
+    "Sheet 1; 1. A | continued on sheet 2; 2. B; 3. C; 7. D",
+    "Sheet 2; 1. A; 2. E; 4. D | same as sheet 1 no. 7",
+  ])
+
+  expect Report.of(joined).problems() == """
+
+    Conflicting parent claims (2)
+      A [1:1] has different fathers:
+        A [1:1] has the father B [1:2]
+        A [2:1] has the father E [2:2]
+      D [1:7] is both a father and a mother:
+        C [1:3] has the mother D [1:7]
+        E [2:2] has the father D [2:4]
+
+    """
+
+  expect lines_text(joined) == """
+
+    Lines of descent (5)
+      no. 2: B [1:2] > A [1:1] (disputed)
+      no. 3: C [1:3] > A [1:1]
+      no. 7: D [1:7] > C [1:3] > A [1:1] (disputed)
+      no. 4: D [1:7] > E [2:2] > A [1:1] (disputed)
+      no. 2: E [2:2] > A [1:1] (disputed)
+
+    """
+}
+
+test "a refused link is shown in its loop, and a missing sheet is named" {
+  joined = family_of([
+    "Sheet 1; 1. A; 2. B | continued on sheet 2; 3. D | continued on sheet 9",
+    "Sheet 2; 1. B; 3. C | same as sheet 1 no. 1",
+  ])
+
+  expect Report.of(joined).problems() == """
+
+    Refused links (1)
+      A [1:1] would be their own ancestor:
+        A [1:1] has the father B [1:2]
+        B [1:2] | continued on sheet 2
+        B [2:1] has the mother C [2:3]
+        C [2:3] | same as sheet 1 no. 1  <- refused
+
+    References to missing entries (1)
+      D [1:3] | continued on sheet 9
+
+    """
+}
+
+test "a name can't control the terminal" {
+  expect Report.of(family_of(["Sheet 1; 1. A\x1b[2J\rB"])).labels == ["A\u{fffd}[2J\u{fffd}B [1:1]"]
+}
