@@ -3,7 +3,7 @@
 ## Open questions about the spec
 The spec is silent on each of these. The program does what follows the question until the owner says otherwise.
 
-- **Which link is refused when several close a loop together?** Choosing the first or the last would depend on the sheets' numbers, so all the links of that loop are refused. To refuse as little as that allows, continuations are settled before cross-references, and loops of fewer links before loops of more. A link that only leads into a loop is kept.
+- **Which link is refused when several close a loop together?** Choosing the first or the last would depend on the sheets' numbers, so links that are equally to blame are all refused, even though some may be right. Continuations are settled first, and then cross-references. Among entries that loops tie together, the links that are on every loop are refused. If there are none, those on the loops of fewest links are, and the rest are looked at again. So several mistakes in one closely linked family can cost many good links.
 - **When two entries are one person, are their fathers one person too?** No, unless a reference says so. Even under the same name they stay two people, and are reported as a conflict.
 - **Which side of a conflict is believed?** Neither is dropped. Lines of descent run through both, and are marked as disputed.
 - **Whose ancestry is it?** Sheet 1 can't be special, since sheets may be renumbered. Everyone who is nobody's parent is a subject, so charts that don't meet give several subjects.

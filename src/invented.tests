@@ -87,18 +87,45 @@ fn Invention.has_loop(self, pointers: [Pointer]) -> Bool {
   }
 }
 
-// Tries every subset of the links, from the smallest up, as NOTES.md describes.
+// The spots that can be reached from this one, by going to a parent or across a link.
+fn Invention.reach(self, pointers: [Pointer], start: Int) -> List<Int> {
+  var reached: List<Int> = [start], done = 0
+  while done < reached.size {
+    spot = reached[done]
+    done += 1
+    for parent in [spot + spot % 10, spot + spot % 10 + 1] {
+      if spot % 10 <= 3 and @spots.has(parent) { reached.push_unique(parent) }
+    }
+
+    for pointer in pointers {
+      if pointer.from == spot { reached.push_unique(pointer.to) }
+      if pointer.to == spot { reached.push_unique(pointer.from) }
+    }
+  }
+
+  reached
+}
+
+// Tries every subset of the links in this one's tangle, and blames them as NOTES.md describes.
+fn Invention.is_guilty(self, kept: [Pointer], trial: [Pointer], pointer: Pointer) -> Bool {
+  tangle = trial.filter(other => {
+    @reach(kept + trial, pointer.from).has(other.from)
+      and @reach(kept + trial, other.from).has(pointer.from)
+  })
+
+  loops = subsets(tangle).filter(subset => @has_loop(kept + subset))
+  fewest = loops.map(subset => subset.size).min() else return false
+  culprits = tangle.filter(other => loops.all(subset => subset.has(other)))
+  if not culprits.is_empty() { return culprits.has(pointer) }
+  loops.any(subset => subset.size == fewest and subset.has(pointer))
+}
+
 fn Invention.kept(self) -> List<Pointer> {
   var kept = List<Pointer>()
   for is_continuation in [true, false] {
     var trial = @pointers.filter(pointer => pointer.is_continuation == is_continuation)
-    for size in 1..=@pointers.size {
-      var guilty = List<Pointer>()
-      for subset in subsets(trial, size) {
-        if @has_loop(kept + subset) { guilty.extend(subset) }
-      }
-
-      trial.retain(pointer => not guilty.has(pointer))
+    while @has_loop(kept + trial) {
+      trial = trial.filter(pointer => not @is_guilty(kept, trial, pointer))
     }
 
     kept.extend(trial)
@@ -107,10 +134,10 @@ fn Invention.kept(self) -> List<Pointer> {
   kept
 }
 
-fn subsets(pointers: [Pointer], size: Int) -> List<List<Pointer>> {
-  if size == 0 { return [[]] }
-  if pointers.size < size { return [] }
-  subsets(pointers[1..], size) + subsets(pointers[1..], size - 1).map(rest => rest + pointers[..1])
+fn subsets(pointers: [Pointer]) -> List<List<Pointer>> {
+  if pointers.is_empty() { return [[]] }
+  rests = subsets(pointers[1..])
+  rests + rests.map(rest => rest + pointers[..1])
 }
 
 fn lines_above(ties: [(Int, Int, Bool)], person: Int, number: Int, below: Str) -> List<Text> {

@@ -1,13 +1,13 @@
 // Finds the links that would make someone their own ancestor.
 //
 // A loop is a route that comes back to the slot where it began. It may cross a link in either
-// direction, and climbs from a child to a parent at least once.
+// direction, and climbs from a child to a parent at least once. A tangle is a set of slots that can
+// all reach each other, and that has a loop in it.
 //
 // Trying the links one by one would refuse whichever came last, and that depends on the sheets'
-// numbers. So each round refuses every link that's on a loop of the fewest links. Such a loop has
-// no detours, so it needs each of its links, and one that only leads into it is left alone.
+// numbers. So links are blamed only by the shape of their tangle, and ties are refused together.
 import graph
-import ./chart { Chart, Link, Parentage }
+import ./chart { Chart, Parentage }
 
 // A link is named by its index in the chart.
 pub type Move = climb(Parentage) | cross(Size)
@@ -21,122 +21,158 @@ pub fn refused_links(loops: [Loop]) -> Set<Size> {
   refused
 }
 
-// What has been decided about a link. Only links that are kept or on trial can be crossed.
-type Status = waiting | on_trial | kept | refused
+// A move from one node to another. `suspect` is its link, unless that has already been kept. The
+// length of a loop is its number of suspects.
+type Edge { from: Size, to: Size, move: Move, suspect: Size? = none }
 
 // Returns loops whose refused links are all that have to go for the rest to make no loop.
 pub fn find_loops(chart: Chart) -> List<Loop> {
-  var statuses = List.filled(chart.links.size, Status.waiting), loops = List<Loop>()
+  var loops = List<Loop>()
+  var edges = chart.parentages.map(up => Edge { from: up.child, to: up.parent, move: :climb(up) })
 
   // Continuations go first, so that a mistaken cross-reference doesn't cut off a whole sheet.
   for is_continuation in [true, false] {
     for at, link in chart.links {
-      if (link.reference is :continued_on(_)) == is_continuation { statuses[at] = :on_trial }
+      if (link.reference is :continued_on(_)) != is_continuation { continue }
+      edges.push(Edge { from: link.from, to: link.to, move: :cross(at), suspect: at })
+      edges.push(Edge { from: link.to, to: link.from, move: :cross(at), suspect: at })
     }
 
-    loop {
-      shortest = Maze.of(chart, statuses).shortest_loops()
-      if shortest.is_empty() { break }
-      for found in shortest {
-        for link in found.refused { statuses[link] = :refused }
-      }
-
-      loops.extend(shortest)
-    }
-
-    for edit status in statuses {
-      if status is :on_trial { status = :kept }
-    }
+    loops.extend(untangle(chart.slots.size, edges))
+    edges = without(edges, refused_links(loops)).map(edge => Edge { ..edge, suspect: none })
   }
 
   loops
 }
 
-// A move from one slot to another. The length of a loop counts only the links that are on trial.
-type Edge { from: Size, to: Size, move: Move, is_on_trial: Bool = false }
+fn without(edges: [Edge], links: Set<Size>) -> List<Edge> {
+  edges.filter(edge => not (edge.suspect is some(link) and links.has(link)))
+}
 
-// The part of the chart that has loops in it. `exits` has the edges that leave each slot.
-type Maze { edges: List<Edge>, exits: List<List<Size>> }
-
-fn Maze.of(chart: Chart, statuses: [Status]) -> Maze {
-  var edges = chart.parentages.map(up => Edge { from: up.child, to: up.parent, move: :climb(up) })
-  for at, link in chart.links {
-    if statuses[at] is :waiting | :refused { continue }
-    is_on_trial = statuses[at] is :on_trial
-    edges.push(Edge { from: link.from, to: link.to, move: :cross(at), is_on_trial })
-    edges.push(Edge { from: link.to, to: link.from, move: :cross(at), is_on_trial })
+// Refuses suspects until no loop is left.
+fn untangle(node_count: Size, edges: [Edge]) -> List<Loop> {
+  var loops = List<Loop>(), pending = Deque<Tangle>()
+  for tangle in tangles(node_count, edges) { pending.push_back(tangle) }
+  while pending.pop_front() is some(tangle) {
+    found = if tangle.loop_with_culprits() is some(only) { [only] } else { tangle.shortest_loops() }
+    rest = without(tangle.edges, refused_links(found))
+    for smaller in tangles(tangle.exits.size, rest) { pending.push_back(smaller) }
+    loops.extend(found)
   }
 
-  // A loop stays within one strongly connected component, which must have a climb inside it.
-  routes = graph.Graph.from_edges(chart.slots.size, edges.map(edge => (edge.from, edge.to)))
-    else panic("a chart's links and parentages name its own slots")
-  component = routes.strongly_connected_components().labels
-  edges.retain(edge => component[edge.from] == component[edge.to])
-  tangled = Set.of(edges.filter(edge => edge.move is :climb(_)).map(edge => component[edge.from]))
-  edges.retain(edge => tangled.has(component[edge.from]))
+  loops
+}
 
-  var exits = List.filled(chart.slots.size, List<Size>())
-  for at, edge in edges { exits[edge.from].push(at) }
-  Maze { edges, exits }
+// Its nodes are numbered from 0, and `exits` has the edges that leave each.
+type Tangle { edges: List<Edge>, exits: List<List<Size>> }
+
+fn Tangle.of(edges: [Edge]) -> Tangle {
+  var numbers = Map<Size, Size>()
+  for edge in edges { _ = numbers.get_or_insert(edge.from, numbers.size) }
+  var exits = List.filled(numbers.size, List<Size>())
+  for at, edge in edges { exits[numbers[edge.from]].push(at) }
+  renumbered = edges.map(edge => Edge { ..edge, from: numbers[edge.from], to: numbers[edge.to] })
+  Tangle { edges: renumbered, exits }
+}
+
+// Labels each node, so that two have the same label if each can reach the other.
+fn components(node_count: Size, edges: [Edge]) -> List<u32> {
+  routes = graph.Graph.from_edges(node_count, edges.map(edge => (edge.from, edge.to)))
+    else panic("edges only name nodes that exist")
+  routes.strongly_connected_components().labels
+}
+
+fn tangles(node_count: Size, edges: [Edge]) -> List<Tangle> {
+  label = components(node_count, edges)
+  inner = edges.filter(edge => label[edge.from] == label[edge.to])
+  groups = inner.group_by(edge => label[edge.from]).values()
+  groups.filter(group => group.any(edge => edge.move is :climb(_))).map(group => Tangle.of(group))
+}
+
+// A culprit is a link that's on every loop of the tangle, as a single mistake is.
+fn Tangle.is_culprit(self, link: Size) -> Bool {
+  rest = @edges.filter(edge => edge.suspect != link)
+  label = components(@exits.size, rest)
+  not rest.any(edge => edge.move is :climb(_) and label[edge.from] == label[edge.to])
+}
+
+// Returns a loop that refuses just the culprits, if there are any.
+fn Tangle.loop_with_culprits(self) -> Loop? {
+  var search = graph.Search.new(2 * @exits.size)
+  any_suspect = @edges.first_where(edge => edge.suspect is not none)
+    else panic("what has been kept makes no loop")
+  suspects = Set.of(@route_from(edit search, any_suspect).filter_map(edge => edge.suspect))
+  culprits = suspects.keys().filter(link => @is_culprit(link))
+  culprit = try culprits.first()
+
+  // That first route may have a detour, but the shorter way round through a culprit has none.
+  routes =
+    @edges.filter(edge => edge.suspect == culprit).map(edge => @route_from(edit search, edge))
+  route = routes.min_by(edges => length_of(edges)) else panic("a link has two edges")
+  Loop { refused: culprits, moves: route.map(edge => edge.move) }
 }
 
 // Returns loops of the least length, which between them refuse each link that's on any such loop.
-fn Maze.shortest_loops(self) -> List<Loop> {
-  // Most loops are one mistaken link, which is far quicker to find under a low limit.
+// A shortest loop has no detour, so a link that only leads into it is left alone.
+fn Tangle.shortest_loops(self) -> List<Loop> {
+  // Most loops are short, and are far quicker to find under a low limit.
   var limit = 1
-  while limit < 2 * @edges.size {
+  loop {
     loops = @shortest_loops_within(limit)
     if not loops.is_empty() { return loops }
     limit *= 2
   }
-
-  []
 }
 
-fn Maze.shortest_loops_within(self, limit: Int) -> List<Loop> {
+fn Tangle.shortest_loops_within(self, limit: Int) -> List<Loop> {
   var search = graph.Search.new(2 * @exits.size)
   var least = limit, loops = List<Loop>(), blamed = Set<Size>()
   for first in @edges {
-    if not first.is_on_trial { continue }
-    length = @search_for_loop(edit search, first, least) else continue
-    if length < least {
-      least = length
+    link = first.suspect else continue
+    route = @route_within(edit search, first, least) else continue
+    if length_of(route) < least {
+      least = length_of(route)
       loops.clear()
       blamed.clear()
     }
 
-    // One loop is enough to explain a link.
-    if first.move is :cross(link) and blamed.has(link) { continue }
-    path = search.paths.path(node(first.from, true)) else panic("the search has just reached it")
-    route = [first] + path.edges.map(at => @edges[at])
-    var refused = List<Size>()
-    for edge in route {
-      if edge.is_on_trial and edge.move is :cross(link) and blamed.add(link) { refused.push(link) }
-    }
-
+    if blamed.has(link) { continue }  // One loop is enough to explain a link.
+    refused = route.filter_map(edge => edge.suspect).filter(suspect => not blamed.has(suspect))
+    blamed.extend(refused)
     loops.push(Loop { refused, moves: route.map(edge => edge.move) })
   }
 
   loops
 }
 
-// Returns the length of the shortest loop that begins with `first`, if it's within the limit.
-fn Maze.search_for_loop(self, edit search: graph.Search, first: Edge, limit: Int) -> Int? {
-  search.start([graph.Step { to: node(first.to, false), cost: 1 }])
+fn length_of(route: [Edge]) -> Int { route.count(edge => edge.suspect is not none) }
+
+fn Tangle.route_from(self, edit search: graph.Search, first: Edge) -> List<Edge> {
+  @route_within(edit search, first, Int.max_value()) else panic("a tangle has a way back")
+}
+
+// Returns the shortest loop that begins with the suspect `first`, if it's within the limit.
+fn Tangle.route_within(self, edit search: graph.Search, first: Edge, limit: Int) -> List<Edge>? {
+  // allow(slow-guard): the list that's checked has one item.
+  search.start([graph.Step { to: state(first.to, false), cost: 1 }])
   while search.next() is some((reached, length)) and length <= limit {
-    if reached == node(first.from, true) { return length }
+    if reached == state(first.from, true) {
+      path = search.paths.path(reached) else panic("the search has just reached it")
+      return [first] + path.edges.map(at => @edges[at])
+    }
+
     for at in @exits[reached / 2] {
       edge = @edges[at]
       has_climbed = reached % 2 == 1 or edge.move is :climb(_)
-      cost: u32 = if edge.is_on_trial { 1 } else { 0 }
-      _ = search.relax(graph.Step { to: node(edge.to, has_climbed), cost, edge: u32(at) })
+      cost: u32 = if edge.suspect is none { 0 } else { 1 }
+      _ = search.relax(graph.Step { to: state(edge.to, has_climbed), cost, edge: u32(at) })
     }
   }
 
   none
 }
 
-// The search has two nodes for each slot, since coming back without a climb isn't a loop.
-fn node(slot: Size, has_climbed: Bool) -> Size {
-  2 * slot + if has_climbed { 1 } else { 0 }
+// The search has two states for each node, since coming back without a climb isn't a loop.
+fn state(node: Size, has_climbed: Bool) -> Size {
+  2 * node + if has_climbed { 1 } else { 0 }
 }

@@ -59,3 +59,10 @@ test "a longer loop is found once a shorter one is gone" {
     "Sheet 2; 1. C; 2. D | same as sheet 1 no. 1",
   ]) == ["1:2>1:1", "1:3>2:1 2:2>1:1"]
 }
+
+test "a link that's on every loop is refused alone" {
+  expect refusals([
+    "Sheet 1; 1. A; 2. B; 4. C",
+    "Sheet 2; 1. B | same as sheet 1 no. 2; 2. C | same as sheet 1 no. 4; 4. A | same as sheet 1 no. 1",
+  ]) == ["2:4>1:1"]
+}

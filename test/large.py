@@ -23,7 +23,10 @@ def join(title, sheets, options, exit_code, headings):
     command = [os.environ["PROGRAM"], *options, *map(str, sheets)]
     ran = subprocess.run(command, cwd=title, capture_output=True, encoding="utf-8", timeout=300)
     print(f"{title}: {len(sheets)} sheets in {time.monotonic() - start:.1f} s")
-    assert (ran.returncode, ran.stderr) == (exit_code, ""), (ran.returncode, ran.stderr)
+
+    # A development build's runtime adds this note when a library's contract is slow to test.
+    errors = [line for line in ran.stderr.splitlines() if not line.startswith("note: Testing a `require`")]
+    assert (ran.returncode, errors) == (exit_code, []), (ran.returncode, errors)
     lines = ran.stdout.splitlines()
     printed = [line for line in lines[1:] if line and not line.startswith(" ")]
     assert printed == headings, printed
@@ -46,18 +49,18 @@ def full_tree():
     assert sorted(numbers) == list(range(2, 65536))
 
 
-def village():
+def village(title, first_link):
     """Ninety generations who marry each other, and one mistake that loops through them all."""
     rng, width, depth = random.Random(1), 200, 30
     sheets = {number: blank_sheet() for number in range(1, width * depth + 1)}
     for at in range(width * (depth - 1)):
         above = (at // width + 1) * width + 1
-        sheets[at + 1][8].append(ContinuedOn(above + at % width))
+        sheets[at + 1][8].append(first_link(above + at % width))
         for number in range(10, 16, 2):
             sheets[at + 1][number].append(SameAs(above + rng.randrange(width), 1))
     sheets[width * (depth - 1) + 1][8].append(SameAs(1, 1))
-    ancestors = width * (depth - 1) * 10 + width * 14 + width * (depth - 1)
-    join("village", sheets, ["--no-lines"], 1,
+    ancestors = width * (depth - 1) * 11 + width * 14
+    join(title, sheets, ["--no-lines"], 1,
          ["Subjects (200)", f"Distinct ancestors ({ancestors})", "Refused links (1)"])
 
 
@@ -70,5 +73,6 @@ def ring():
 
 
 full_tree()
-village()
+village("continued", ContinuedOn)
+village("cross-referenced", lambda sheet: SameAs(sheet, 1))
 ring()
