@@ -1,8 +1,8 @@
 // Joins a chart's slots into people.
 import graph
 import ./chart { Chart, Link, Parentage }
-import ./loops { Loop, find_loops, refused_links }
-import ./merging { merge }
+import ./loops { Loop, find_loops, is_refused, refused_links }
+import ./merging { joins_only_linked, merge, respects }
 
 // A person is named by the index of the first slot that holds them.
 pub type Family {
@@ -11,8 +11,36 @@ pub type Family {
   pub readonly person_of: List<Size>,   // for each slot
   pub readonly generation: List<Size>,  // for each person, the longest way down to a subject
 }
+  claim @person_of.size == @chart.slots.size and @generation.size == @chart.slots.size
+  claim every slot, person in @person_of { person <= slot and @person_of[person] == person }
+
+  // People are merged only through references, and by every reference that isn't refused.
+  claim joins_only_linked(@person_of, @chart.links)
+  claim every at, link in @chart.links {
+    is_refused(@loops, at) or @person_of[link.from] == @person_of[link.to]
+  }
+
+  claim every up in @chart.parentages {
+    @generation[@person_of[up.parent]] > @generation[@person_of[up.child]]
+  }
+
+// However far up a line goes, from parent to parent, it never comes back to where it began.
+pub proof fn nobody_is_their_own_ancestor(joined: Family, line: [Parentage]) {
+  require line.size > 0 and every up in line { joined.chart.parentages.has(up) }
+  require every at in 1..line.size {
+    joined.person_of[line[at].child] == joined.person_of[line[at - 1].parent]
+  }
+
+  claim joined.person_of[line[line.size - 1].parent] != joined.person_of[line[0].child]
+  claim joined.generation[joined.person_of[line[line.size - 1].parent]]
+    > joined.generation[joined.person_of[line[0].child]]
+
+  if line.size > 1 { nobody_is_their_own_ancestor(joined, line[..line.size - 1]) }
+}
 
 pub fn Family.join(take chart: Chart) -> Family {
+  claim result.chart == old chart
+
   loops = find_loops(chart)
   person_of = merge(chart.slots.size, kept_links(chart.links, loops))
   generation = generations(chart.parentages, person_of)
@@ -20,6 +48,9 @@ pub fn Family.join(take chart: Chart) -> Family {
 }
 
 fn kept_links(links: [Link], loops: [Loop]) -> List<Link> {
+  claim every link in result { links.has(link) }
+  claim every at, link in links { is_refused(loops, at) or result.has(link) }
+
   refused = refused_links(loops)
   var kept = List<Link>()
   for at, link in links {
@@ -30,6 +61,9 @@ fn kept_links(links: [Link], loops: [Loop]) -> List<Link> {
 }
 
 fn generations(parentages: [Parentage], person_of: [Size]) -> List<Size> {
+  claim result.size == person_of.size
+  claim every up in parentages { result[person_of[up.parent]] > result[person_of[up.child]] }
+
   edges = parentages.map(up => (Int(person_of[up.parent]), Int(person_of[up.child])))
   children = graph.Graph.from_edges(person_of.size, edges) else panic("each person is a slot")
   children_first = children.reverse_toposort() catch _ { panic("a loop wasn't refused") }
@@ -40,11 +74,20 @@ fn generations(parentages: [Parentage], person_of: [Size]) -> List<Size> {
     }
   }
 
+  // Nothing is proved of the search for loops, so its result is checked here.
+  if not parentages.all(up => generation[person_of[up.parent]] > generation[person_of[up.child]]) {
+    panic("a parent isn't in an earlier generation than their child")
+  }
+
   generation
 }
 
 // Everyone, once each, in the order of their first slots.
 pub fn Family.people(self) -> List<Size> {
+  claim every person in @person_of { result.has(person) }
+  claim every person in result { person < @person_of.size and @person_of[person] == person }
+  claim every at in 1..result.size { result[at - 1] < result[at] }
+
   var people = List<Size>()
   for slot, person in @person_of {
     if person == slot { people.push(person) }

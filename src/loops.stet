@@ -15,7 +15,13 @@ pub type Move = climb(Parentage) | cross(Size)
 // The links that were refused because of one loop, and its moves from child to parent.
 pub data Loop { refused: List<Size>, moves: List<Move> }
 
+pub spec fn is_refused(loops: [Loop], link: Size) -> Bool {
+  any found in loops { found.refused.has(link) }
+}
+
 pub fn refused_links(loops: [Loop]) -> Set<Size> {
+  claim every link in result { is_refused(loops, link) }
+
   var refused = Set<Size>()
   for found in loops { refused.extend(found.refused) }
   refused
