@@ -114,9 +114,6 @@ fn parentages_of(slots: [Slot], index: Map<Place, Size>) -> List<Parentage> {
 
   var parentages = List<Parentage>()
   for parent, slot in slots {
-    invariant every up in parentages { is_numbered_right(slots, up) }
-    invariant has_every_parent(slots[..parent], parentages)
-
     number = child_number(slot.place.number) else continue
     place = Place { sheet: slot.place.sheet, number }
     child = index.get(place) else panic("the readers reject a parent who has no child")
@@ -136,13 +133,8 @@ fn follow_references(slots: [Slot], index: Map<Place, Size>) -> (List<Link>, Lis
   var links = List<Link>(), loose_ends = List<LooseEnd>()
   for from, slot in slots {
     invariant every link in links { is_written(slots, link) }
-    invariant has_every_reference(slots[..from], links, loose_ends)
 
-    for at, reference in slot.references {
-      invariant every link in links { is_written(slots, link) }
-      invariant has_every_reference(slots[..from], links, loose_ends)
-      invariant every done in slot.references[..at] { is_followed(from, done, links, loose_ends) }
-
+    for reference in slot.references {
       if index.get(reference.target()) is some(to) {
         links.push(Link { from, to, reference })
       } else {

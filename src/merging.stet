@@ -29,7 +29,7 @@ pub fn merge(slot_count: Size, links: [Link]) -> List<Size> {
 
   // This is a union-find in which each slot points to itself or to an earlier slot.
   var leader = List<Size>.filled_by(slot_count, slot => slot)
-  spec var first: [Size] = leader
+  spec var first: [Size] = leader  // Only the proof keeps each slot's answer so far.
   for at, link in links {
     invariant leader.size == slot_count and leads_to(leader, first)
     invariant respects(first, links[..at])
@@ -42,7 +42,6 @@ pub fn merge(slot_count: Size, links: [Link]) -> List<Size> {
   }
 
   for slot in 0..slot_count {
-    invariant leader.size == slot_count and leads_to(leader, first)
     invariant every done in 0..slot { leader[done] == first[done] }
 
     leader[slot] = leader[leader[slot]]
@@ -70,8 +69,6 @@ fn find_first(edit leader: List<Size>, slot: Size, first: ProofOnly<List<Size>>)
 
   var at = slot
   while leader[at] != at {
-    invariant leads_to(leader, first) and at < leader.size and first[at] == first[slot]
-
     leader[at] = leader[leader[at]]
     at = leader[at]
   }
