@@ -18,3 +18,12 @@ The spec is silent on each of these. The program does what follows the question 
 5. Every ancestor is listed once, and every line of descent is printed once.
 6. No conflicting parent claim is hidden.
 7. No sheet is used unless the old reader and the new one read it the same way.
+
+## Other rules that a user would notice
+- People are listed in the order of their first entries, by sheet and number, under that entry's spelling. So renumbering can change the order, the spelling shown first and which loop explains a refusal.
+- A refused or missing link doesn't stop the run. Its two ends stay apart, so a sheet that it cuts off appears with a subject of its own.
+- A reference to its own entry changes nothing. One that repeats another counts as a second link, so in a loop a link that is written twice can outlast one that is written once.
+- Someone who's a father on one line and a mother on another is a conflict too.
+- `?` is a name like any other, so an unknown father conflicts with a named one until a reference joins them.
+- Every bad file is named, each with one mistake, before the command stops.
+- Control characters in a name are printed as U+FFFD.

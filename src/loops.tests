@@ -66,3 +66,10 @@ test "a link that's on every loop is refused alone" {
     "Sheet 2; 1. B | same as sheet 1 no. 2; 2. C | same as sheet 1 no. 4; 4. A | same as sheet 1 no. 1",
   ]) == ["2:4>1:1"]
 }
+
+test "of two links that make a loop together, one that's written at both ends is kept" {
+  expect refusals([
+    "Sheet 1; 1. A; 2. B | same as sheet 2 no. 1",
+    "Sheet 2; 1. B | same as sheet 1 no. 2; 2. C | same as sheet 1 no. 1",
+  ]) == ["2:2>1:1"]
+}
