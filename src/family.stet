@@ -8,6 +8,7 @@ import ./merging { joins_only_linked, merge, respects }
 pub type Family {
   pub readonly chart: Chart,
   pub readonly loops: List<Loop>,
+  pub readonly refused: Set<Size>,      // links, by their indexes in the chart
   pub readonly person_of: List<Size>,   // for each slot
   pub readonly generation: List<Size>,  // for each person, the longest way down to a subject
 }
@@ -19,6 +20,12 @@ pub type Family {
   claim every at, link in @chart.links {
     is_refused(@loops, at) or @person_of[link.from] == @person_of[link.to]
   }
+
+  // A link is refused exactly when its ends are different people.
+  claim every at, link in @chart.links {
+    @refused.has(at) == (@person_of[link.from] != @person_of[link.to])
+  }
+  claim every at in @refused { at < @chart.links.size }
 
   claim every up in @chart.parentages {
     @generation[@person_of[up.parent]] > @generation[@person_of[up.child]]
@@ -44,7 +51,8 @@ pub fn Family.join(take chart: Chart) -> Family {
   loops = find_loops(chart)
   person_of = merge(chart.slots.size, kept_links(chart.links, loops))
   generation = generations(chart.parentages, person_of)
-  Family { chart, loops, person_of, generation }
+  refused = refused_links(loops)
+  Family { chart, loops, refused, person_of, generation }
 }
 
 fn kept_links(links: [Link], loops: [Loop]) -> List<Link> {

@@ -6,8 +6,8 @@ import ./comparison { read_with_both }
 import ./conflicts { mixed_roles, rival_parents }
 import ./descent { Descent, number_on_one_sheet }
 import ./family { Family }
-import ./loops { refused_links }
 import ./old_reader { OldReader }
+import ./report { Report }
 import ./sheet { Entry, Place, Reference, Sheet }
 
 // An entry is a spot, which is 10 times its sheet's position plus its number, from 1 to 7.
@@ -160,7 +160,7 @@ fn Invention.expected(self) -> Findings {
   rivals = ties.filter(a => ties.any(b => a.0 == b.0 and a.2 == b.2 and a.1 != b.1))
   Findings {
     people: Set.of(@spots.map(spot => (spot, person[spot]))),
-    refused: Set.of(@pointers.filter(pointer => not kept.has(pointer))),
+    refused: Set.of(@pointers.filter(pointer => person[pointer.from] != person[pointer.to])),
     rivals: Set.of(rivals.map(tie => (tie.0, tie.2))),
     mixed: Set.of(ties.filter(a => ties.any(b => a.1 == b.1 and a.2 != b.2)).map(tie => tie.1)),
     lines: subjects.flat_map(subject => lines_above(ties, subject, 1, "{subject}")).sorted(),
@@ -217,7 +217,8 @@ fn Invention.found(self, numbers: [Int], edit rng: random.Rng) -> Findings {
   }
 
   expect_real_loops(joined)
-  refused = refused_links(joined.loops).keys().map(at => joined.chart.links[at]).map(link => {
+  expect_true_marks(joined)
+  refused = joined.refused.keys().map(at => joined.chart.links[at]).map(link => {
     is_continuation = link.reference is :continued_on(_)
     Pointer { from: spot[link.from], to: spot[link.to], is_continuation }
   })
@@ -256,6 +257,36 @@ fn expect_real_loops(joined: Family) {
 
     expect at == start.child and found.refused.all(link => found.moves.has(:cross(link)))
   }
+}
+
+// Reads the report as a user would. It counts and marks just the links whose ends it lists as
+// different people, and each loop that it shows has a mark.
+fn expect_true_marks(joined: Family) {
+  printed = Report.of(joined)
+  var listed_under = Map<Text, Int>(), person = 0
+  for line in printed.people().lines() {
+    if not line.starts_with("    also ") { person += 1 }
+    if line.cut('[').1 is some(rest) { listed_under[rest.cut(']').0] = person }
+  }
+
+  var apart = List<Text>()
+  for slot in joined.chart.slots {
+    for reference in slot.references {
+      if listed_under["{slot.place}"] != listed_under["{reference.target()}"] {
+        apart.push("    {slot.name} [{slot.place}] | {reference}")
+      }
+    }
+  }
+
+  problems = printed.problems() else ""
+  marked = problems.lines().filter_map(line => line.strip_suffix("  <- refused"))
+  expect Set.of(marked.map(line => "{line}")) == Set.of(apart)
+  expect not problems.lines().any(line => apart.has(line))
+
+  heading = problems.lines().first_where(line => line.starts_with("Refused links"))
+  expect if apart.is_empty() { heading is none } else { heading == "Refused links ({apart.size})" }
+  stories = problems.split_text("would be their own ancestor:").list()
+  expect stories[1..].all(story => story.contains("<- refused"))
 }
 
 // Joins one invented family under its first numbering and two others, and returns the findings.

@@ -5,7 +5,6 @@ import ./chart { Parentage }
 import ./conflicts { disputed_ties, mixed_roles, rival_parents }
 import ./descent { Descent, number_on_one_sheet }
 import ./family { Family }
-import ./loops { refused_links }
 
 pub type Report {
   joined: read Family,
@@ -71,10 +70,9 @@ fn Report.statements(self, parentages: [Parentage]) -> Text {
 }
 
 fn Report.refusals(self) -> Text {
-  refused = refused_links(@joined.loops)
-  if refused.is_empty() { return "" }
+  if @joined.refused.is_empty() { return "" }
 
-  var text = heading("Refused links", refused.size)
+  var text = heading("Refused links", @joined.refused.size)
   for found in @joined.loops {
     // The story is easiest to follow from a child to a parent.
     start = found.moves.find_where(move => move is :climb(_)) else panic("a loop has a climb")
@@ -89,7 +87,7 @@ fn Report.refusals(self) -> Text {
         }
         :cross(index) => {
           link = @joined.chart.links[index]
-          verdict = if refused.has(index) { "  <- refused" } else { "" }
+          verdict = if @joined.refused.has(index) { "  <- refused" } else { "" }
           text.add("    {@labels[link.from]} | {link.reference}{verdict}\n")
         }
       }
