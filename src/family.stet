@@ -51,7 +51,7 @@ pub fn Family.join(take chart: Chart) -> Family {
   loops = find_loops(chart)
   person_of = merge(chart.slots.size, kept_links(chart.links, loops))
   generation = generations(chart.parentages, person_of)
-  refused = refused_links(loops)
+  refused = unjoined_links(chart.links, person_of)
   Family { chart, loops, refused, person_of, generation }
 }
 
@@ -66,6 +66,21 @@ fn kept_links(links: [Link], loops: [Loop]) -> List<Link> {
   }
 
   kept
+}
+
+// Leaving a link out doesn't always keep its ends apart, since other links may join them.
+fn unjoined_links(links: [Link], person_of: [Size]) -> Set<Size> {
+  claim every at in result { at < links.size }
+  claim every at, link in links {
+    result.has(at) == (person_of[link.from] != person_of[link.to])
+  }
+
+  var unjoined = Set<Size>()
+  for at, link in links {
+    if person_of[link.from] != person_of[link.to] { unjoined.add(at) }
+  }
+
+  unjoined
 }
 
 fn generations(parentages: [Parentage], person_of: [Size]) -> List<Size> {

@@ -37,16 +37,33 @@ def blank_sheet():
     return {number: [] for number in range(1, 16)}
 
 
-def full_tree():
-    """Sixteen whole generations, four to a sheet. Each number has to come out exactly once."""
+def tree_sheets():
+    """Sixteen whole generations, four to a sheet."""
     count = 1 + 8 + 64 + 512 + 4096
     sheets = {number: blank_sheet() for number in range(1, count + 1)}
     for at in range(count - 1):
         sheets[at // 8 + 1][8 + at % 8].append(ContinuedOn(at + 2))
-    lines = join("tree", sheets, [], 0,
+    return sheets
+
+
+def full_tree():
+    """Each number has to come out exactly once."""
+    lines = join("tree", tree_sheets(), [], 0,
                  ["Subjects (1)", "Distinct ancestors (65534)", "Lines of descent (65534)"])
     numbers = [int(line.split()[1].rstrip(":")) for line in lines if line.startswith("  no. ")]
     assert sorted(numbers) == list(range(2, 65536))
+
+
+def confirmed_tree():
+    """Each sheet says where its no. 1 came from, so only the one mistake is refused."""
+    sheets = tree_sheets()
+    for at in range(len(sheets) - 1):
+        sheets[at + 2][1].append(SameAs(at // 8 + 1, 8 + at % 8))
+    sheets[len(sheets)][8].append(ContinuedOn(1))
+    lines = join("confirmed", sheets, ["--no-lines"], 1,
+                 ["Subjects (1)", "Distinct ancestors (65534)", "Refused links (1)"])
+    marked = [line for line in lines if line.endswith("<- refused")]
+    assert marked == [f"    Per [{len(sheets)}:8] | continued on sheet 1  <- refused"], marked
 
 
 def village(title, first_link):
@@ -73,6 +90,7 @@ def ring():
 
 
 full_tree()
+confirmed_tree()
 village("continued", ContinuedOn)
 village("cross-referenced", lambda sheet: SameAs(sheet, 1))
 ring()
