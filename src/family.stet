@@ -1,7 +1,7 @@
 // Joins a chart's slots into people.
 import graph
 import ./chart { Chart, Link, Parentage }
-import ./loops { Loop, find_loops, is_refused, refused_links }
+import ./loops { Loop, blamed_links, find_loops, is_blamed }
 import ./merging { joins_only_linked, merge, respects }
 
 // A person is named by the index of the first slot that holds them.
@@ -15,10 +15,10 @@ pub type Family {
   claim @person_of.size == @chart.slots.size and @generation.size == @chart.slots.size
   claim every slot, person in @person_of { person <= slot and @person_of[person] == person }
 
-  // People are merged only through references, and by every reference that isn't refused.
+  // People are merged only through references, and by every one that isn't blamed for a loop.
   claim joins_only_linked(@person_of, @chart.links)
   claim every at, link in @chart.links {
-    is_refused(@loops, at) or @person_of[link.from] == @person_of[link.to]
+    is_blamed(@loops, at) or @person_of[link.from] == @person_of[link.to]
   }
 
   // A link is refused exactly when its ends are different people.
@@ -57,12 +57,12 @@ pub fn Family.join(take chart: Chart) -> Family {
 
 fn kept_links(links: [Link], loops: [Loop]) -> List<Link> {
   claim every link in result { links.has(link) }
-  claim every at, link in links { is_refused(loops, at) or result.has(link) }
+  claim every at, link in links { is_blamed(loops, at) or result.has(link) }
 
-  refused = refused_links(loops)
+  blamed = blamed_links(loops)
   var kept = List<Link>()
   for at, link in links {
-    if not refused.has(at) { kept.push(link) }
+    if not blamed.has(at) { kept.push(link) }
   }
 
   kept

@@ -255,7 +255,7 @@ fn expect_real_loops(joined: Family) {
       }
     }
 
-    expect at == start.child and found.refused.all(link => found.moves.has(:cross(link)))
+    expect at == start.child and found.blamed.all(link => found.moves.has(:cross(link)))
   }
 }
 

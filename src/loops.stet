@@ -4,34 +4,35 @@
 // direction, and climbs from a child to a parent at least once. A tangle is a set of slots that can
 // all reach each other, and that has a loop in it.
 //
-// Trying the links one by one would refuse whichever came last, and that depends on the sheets'
-// numbers. So links are blamed only by the shape of their tangle, and ties are refused together.
+// Trying the links one by one would blame whichever came last, and that depends on the sheets'
+// numbers. So links are blamed only by the shape of their tangle, and ties are blamed together.
+// A blamed link isn't always refused, since other links may join its ends. Family decides that.
 import graph
 import ./chart { Chart, Parentage }
 
 // A link is named by its index in the chart.
 pub type Move = climb(Parentage) | cross(Size)
 
-// The links that were refused because of one loop, and its moves from child to parent.
-pub data Loop { refused: List<Size>, moves: List<Move> }
+// The links that were blamed for one loop, and its moves from child to parent.
+pub data Loop { blamed: List<Size>, moves: List<Move> }
 
-pub spec fn is_refused(loops: [Loop], link: Size) -> Bool {
-  any found in loops { found.refused.has(link) }
+pub spec fn is_blamed(loops: [Loop], link: Size) -> Bool {
+  any found in loops { found.blamed.has(link) }
 }
 
-pub fn refused_links(loops: [Loop]) -> Set<Size> {
-  claim every link in result { is_refused(loops, link) }
+pub fn blamed_links(loops: [Loop]) -> Set<Size> {
+  claim every link in result { is_blamed(loops, link) }
 
-  var refused = Set<Size>()
-  for found in loops { refused.extend(found.refused) }
-  refused
+  var blamed = Set<Size>()
+  for found in loops { blamed.extend(found.blamed) }
+  blamed
 }
 
 // A move from one node to another. `suspect` is its link, unless that has already been kept. The
 // length of a loop is its number of suspects.
 type Edge { from: Size, to: Size, move: Move, suspect: Size? = none }
 
-// Returns loops whose refused links are all that have to go for the rest to make no loop.
+// Returns loops whose blamed links are all that have to go for the rest to make no loop.
 pub fn find_loops(chart: Chart) -> List<Loop> {
   var loops = List<Loop>()
   var edges = chart.parentages.map(up => Edge { from: up.child, to: up.parent, move: :climb(up) })
@@ -45,7 +46,7 @@ pub fn find_loops(chart: Chart) -> List<Loop> {
     }
 
     loops.extend(untangle(chart.slots.size, edges))
-    edges = without(edges, refused_links(loops)).map(edge => Edge { ..edge, suspect: none })
+    edges = without(edges, blamed_links(loops)).map(edge => Edge { ..edge, suspect: none })
   }
 
   loops
@@ -55,13 +56,13 @@ fn without(edges: [Edge], links: Set<Size>) -> List<Edge> {
   edges.filter(edge => not (edge.suspect is some(link) and links.has(link)))
 }
 
-// Refuses suspects until no loop is left.
+// Blames suspects until no loop is left.
 fn untangle(node_count: Size, edges: [Edge]) -> List<Loop> {
   var loops = List<Loop>(), pending = Deque<Tangle>()
   for tangle in tangles(node_count, edges) { pending.push_back(tangle) }
   while pending.pop_front() is some(tangle) {
     found = if tangle.loop_with_culprits() is some(only) { [only] } else { tangle.shortest_loops() }
-    rest = without(tangle.edges, refused_links(found))
+    rest = without(tangle.edges, blamed_links(found))
     for smaller in tangles(tangle.exits.size, rest) { pending.push_back(smaller) }
     loops.extend(found)
   }
@@ -102,7 +103,7 @@ fn Tangle.is_culprit(self, link: Size) -> Bool {
   not rest.any(edge => edge.move is :climb(_) and label[edge.from] == label[edge.to])
 }
 
-// Returns a loop that refuses just the culprits, if there are any.
+// Returns a loop that blames just the culprits, if there are any.
 fn Tangle.loop_with_culprits(self) -> Loop? {
   var search = graph.Search.new(2 * @exits.size)
   any_suspect = @edges.first_where(edge => edge.suspect is not none)
@@ -115,10 +116,10 @@ fn Tangle.loop_with_culprits(self) -> Loop? {
   routes =
     @edges.filter(edge => edge.suspect == culprit).map(edge => @route_from(edit search, edge))
   route = routes.min_by(edges => length_of(edges)) else panic("a link has two edges")
-  Loop { refused: culprits, moves: route.map(edge => edge.move) }
+  Loop { blamed: culprits, moves: route.map(edge => edge.move) }
 }
 
-// Returns loops of the least length, which between them refuse each link that's on any such loop.
+// Returns loops of the least length, which between them blame each link that's on any such loop.
 // A shortest loop has no detour, so a link that only leads into it is left alone.
 fn Tangle.shortest_loops(self) -> List<Loop> {
   // Most loops are short, and are far quicker to find under a low limit.
@@ -143,9 +144,9 @@ fn Tangle.shortest_loops_within(self, limit: Int) -> List<Loop> {
     }
 
     if blamed.has(link) { continue }  // One loop is enough to explain a link.
-    refused = route.filter_map(edge => edge.suspect).filter(suspect => not blamed.has(suspect))
-    blamed.extend(refused)
-    loops.push(Loop { refused, moves: route.map(edge => edge.move) })
+    fresh = route.filter_map(edge => edge.suspect).filter(suspect => not blamed.has(suspect))
+    blamed.extend(fresh)
+    loops.push(Loop { blamed: fresh, moves: route.map(edge => edge.move) })
   }
 
   loops

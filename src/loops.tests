@@ -1,52 +1,52 @@
 import ./samples { chart_of }
 
-// Returns the refused links of each loop, as in "1:2>2:1 2:2>1:1".
-fn refusals(sheets: [Str]) -> List<Text> {
+// Returns the links that each loop blames, as in "1:2>2:1 2:2>1:1".
+fn blames(sheets: [Str]) -> List<Text> {
   drawn = chart_of(sheets)
   find_loops(drawn).map(found => {
-    links = found.refused.map(at => drawn.links[at])
+    links = found.blamed.map(at => drawn.links[at])
     links.map(link => "{drawn.slots[link.from].place}>{link.reference.target()}").sorted().join(" ")
   })
 }
 
 test "an ancestor on two lines isn't a loop, even in different generations" {
-  expect refusals(["Sheet 1; 1. A; 2. B; 3. C; 6. B | same as sheet 1 no. 2"]).is_empty()
+  expect blames(["Sheet 1; 1. A; 2. B; 3. C; 6. B | same as sheet 1 no. 2"]).is_empty()
 }
 
 test "references that go round without a climb aren't a loop" {
-  expect refusals([
+  expect blames([
     "Sheet 1; 1. A | same as sheet 1 no. 1 | same as sheet 2 no. 1",
     "Sheet 2; 1. A | same as sheet 1 no. 1",
   ]).is_empty()
 }
 
 test "nobody is their own father or grandmother, whichever entry says so" {
-  expect refusals(["Sheet 1; 1. A; 2. B | continued on sheet 1"]) == ["1:2>1:1"]
-  expect refusals(["Sheet 1; 1. A | same as sheet 1 no. 5; 2. B; 5. C"]) == ["1:1>1:5"]
+  expect blames(["Sheet 1; 1. A; 2. B | continued on sheet 1"]) == ["1:2>1:1"]
+  expect blames(["Sheet 1; 1. A | same as sheet 1 no. 5; 2. B; 5. C"]) == ["1:1>1:5"]
 }
 
-test "a cross-reference is refused in place of the continuation that it loops through" {
-  expect refusals([
+test "a cross-reference is blamed in place of the continuation that it loops through" {
+  expect blames([
     "Sheet 1; 1. A; 2. B | continued on sheet 2",
     "Sheet 2; 1. B; 2. C | same as sheet 1 no. 1",
   ]) == ["2:2>1:1"]
 }
 
-test "links that only make a loop together are refused together" {
-  expect refusals([
+test "links that only make a loop together are blamed together" {
+  expect blames([
     "Sheet 1; 1. A; 2. B | continued on sheet 2",
     "Sheet 2; 1. B; 2. C | continued on sheet 3",
     "Sheet 3; 1. C; 2. A | continued on sheet 1",
   ]) == ["1:2>2:1 2:2>3:1 3:2>1:1"]
 }
 
-test "a link that's written at both ends is refused at both" {
-  expect refusals(["Sheet 1; 1. A | same as sheet 1 no. 2; 2. B | same as sheet 1 no. 1"])
+test "a link that's written at both ends is blamed at both" {
+  expect blames(["Sheet 1; 1. A | same as sheet 1 no. 2; 2. B | same as sheet 1 no. 1"])
     == ["1:1>1:2", "1:2>1:1"]
 }
 
 test "links that lead into a loop are kept" {
-  expect refusals([
+  expect blames([
     "Sheet 1; 1. A; 2. B | same as sheet 1 no. 1",
     "Sheet 2; 1. A | same as sheet 1 no. 1 | same as sheet 3 no. 1",
     "Sheet 3; 1. A | same as sheet 1 no. 1",
@@ -54,21 +54,21 @@ test "links that lead into a loop are kept" {
 }
 
 test "a longer loop is found once a shorter one is gone" {
-  expect refusals([
+  expect blames([
     "Sheet 1; 1. A; 2. B | same as sheet 1 no. 1; 3. C | same as sheet 2 no. 1",
     "Sheet 2; 1. C; 2. D | same as sheet 1 no. 1",
   ]) == ["1:2>1:1", "1:3>2:1 2:2>1:1"]
 }
 
-test "a link that's on every loop is refused alone" {
-  expect refusals([
+test "a link that's on every loop is blamed alone" {
+  expect blames([
     "Sheet 1; 1. A; 2. B; 4. C",
     "Sheet 2; 1. B | same as sheet 1 no. 2; 2. C | same as sheet 1 no. 4; 4. A | same as sheet 1 no. 1",
   ]) == ["2:4>1:1"]
 }
 
 test "of two links that make a loop together, one that's written at both ends is kept" {
-  expect refusals([
+  expect blames([
     "Sheet 1; 1. A; 2. B | same as sheet 2 no. 1",
     "Sheet 2; 1. B | same as sheet 1 no. 2; 2. C | same as sheet 1 no. 1",
   ]) == ["2:2>1:1"]
