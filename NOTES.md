@@ -1,25 +1,26 @@
 # Notes
 
 ## Open questions about the spec
-The spec is silent on each of these. The program does what follows the question until the owner says otherwise.
-
-- **Which link is refused when several close a loop together?** Choosing the first or the last would depend on the sheets' numbers, so links that are equally to blame are all refused, even though some may be right. Continuations are settled first, and then cross-references. Among entries that loops tie together, the links that are on every loop are refused. If there are none, those on the loops of fewest links are, and the rest are looked at again. So several mistakes in one closely linked family can cost many good links.
-- **When two entries are one person, are their fathers one person too?** No, unless a reference says so. Even under the same name they stay two people, and are reported as a conflict.
-- **Which side of a conflict is believed?** Neither is dropped. Lines of descent run through both, and are marked as disputed.
-- **Whose ancestry is it?** Sheet 1 can't be special, since sheets may be renumbered. Everyone who is nobody's parent is a subject, so charts that don't meet give several subjects.
-- **What if the old reader and the new one disagree?** The sheet is named, and no ancestry is printed.
-- **What does a sheet look like?** The spec gives no format, so README.md defines one.
+None.
 
 ## Rules that must always hold
 1. A person's father has twice their number, and their mother the next number, on every sheet.
 2. Two entries are one person only if references join them, never because of their names. Every reference joins its two entries, or is reported.
-3. Nobody is their own ancestor. A link is refused only for a real loop, and the loop is shown.
-4. Renumbering the sheets and their references, or naming the files in another order, never changes a relationship.
+3. Nobody is their own ancestor. Every refused link is marked in a real loop, and every loop that's shown has a marked link.
+4. Renumbering the sheets and their references, or naming the files in another order, never changes a relationship, or which links are refused.
 5. Every ancestor is listed once, and every line of descent is printed once.
 6. No conflicting parent claim is hidden.
 7. No sheet is used unless the old reader and the new one read it the same way.
+8. A link between two entries that exist is reported as refused exactly when its ends are different people in the printed family.
 
 ## Other rules that a user would notice
+- When several links close a loop together, those that are equally to blame are all left out, even though some may be right. Choosing the first or the last would depend on the sheets' numbers. Continuations are settled first, and then cross-references. Among entries that loops tie together, the links that are on every loop are left out. If there are none, those on the loops of fewest links are, and the rest are looked at again. So several mistakes in one closely linked family can cost many good links.
+- A link that was left out isn't refused if other links join its ends. It isn't counted or marked, though it may be a step in a loop that's shown.
+- When two entries are one person, their fathers aren't one person too, unless a reference says so. Even under the same name they stay two people, and are reported as a conflict.
+- Neither side of a conflict is dropped. Lines of descent run through both, and are marked as disputed.
+- Everyone who is nobody's parent is a subject, so charts that don't meet give several subjects. Sheet 1 isn't special.
+- If the old reader and the new one disagree, the sheet is named, and no ancestry is printed.
+- A sheet has the format that README.md defines.
 - People are listed in the order of their first entries, by sheet and number, under that entry's spelling. So renumbering can change the order, the spelling shown first and which loop explains a refusal.
 - A refused or missing link doesn't stop the run. Its two ends stay apart, so a sheet that it cuts off appears with a subject of its own.
 - A reference to its own entry changes nothing. One that repeats another counts as a second link, so in a loop a link that is written twice can outlast one that is written once.

@@ -21,6 +21,8 @@ The first run joins an invented family in which cousins married, and prints [exa
 
 `[1:8]` is no. 8 on sheet 1. A line runs from an ancestor down to a subject, who is anyone that's nobody's parent. It begins with the number that the ancestor would have if the sheets were one, and ends with `(disputed)` if it rests on a conflicting claim.
 
+Each refused link is marked `<- refused` in a loop that it would close. A link whose two ends are one person is never refused, so a loop's other links may have no mark.
+
 | Exit code | Meaning |
 |-|-|
 | 0 | The sheets were joined, with no problems. |
@@ -46,6 +48,7 @@ Each file is one sheet, in UTF-8. Blank lines, and lines that begin with `#`, ar
 **Proved,** of the chart and the family that the report is made from:
 - A father has twice the child's number and a mother the next, on the same sheet, and every entry but no. 1 is someone's parent.
 - Two entries are one person only if a chain of written references connects them. Every reference joins its two entries, unless it's recorded as refused or as leading to a missing entry.
+- A link between two entries that exist is recorded as refused exactly when its ends are different people.
 - Whenever two claims give a person different fathers or different mothers, or make someone both a father and a mother, they're found together as a conflict.
 
 **Checked on every run,** with a proof that the check can't be skipped:
@@ -53,6 +56,6 @@ Each file is one sheet, in UTF-8. Blank lines, and lines that begin with `#`, ar
 - A sheet is accepted only if both readers return the same one.
 
 **Only tested:**
-- Which links are refused, that each explanation is a real loop, the lines of descent, that no false conflict is found, and that renumbering changes no relationship. Over a thousand invented families are compared with a slow model, under three numberings each.
+- Which links are blamed for a loop, that each explanation is a real loop with a refused link in it, that the report counts and marks just the refused links, the lines of descent, that no false conflict is found, and that renumbering changes no relationship and no refusal. Over a thousand invented families are compared with a slow model, under three numberings each.
 - The two readers and the Python writer, gathering the entries into one chart, telling that an entry is missing, and the report's wording.
 - Size. 70,000 entries on 4,681 sheets take about a second. The search for loops is quadratic at worst: one ring of 20,000 sheets takes about 15 seconds.
