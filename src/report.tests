@@ -97,3 +97,35 @@ test "a link that's written twice in one entry is counted twice, or not at all" 
 test "a name can't control the terminal" {
   expect Report.of(family_of(["Sheet 1; 1. A\x1b[2J\rB"])).labels == ["A\u{fffd}[2J\u{fffd}B [1:1]"]
 }
+
+test "every claim, every conflict and every missing entry is printed, however many there are" {
+  joined = family_of([
+    "Sheet 1; 1. A | continued on sheet 2 | continued on sheet 3; 2. B; 3. C",
+    "Sheet 2; 1. A | continued on sheet 9; 2. C | same as sheet 1 no. 3; 3. D",
+    "Sheet 3; 1. A | same as sheet 1 no. 4 | same as sheet 1 no. 4; 3. B | same as sheet 1 no. 2",
+  ])
+
+  expect Report.of(joined).problems() == """
+
+    Conflicting parent claims (4)
+      A [1:1] has different fathers:
+        A [1:1] has the father B [1:2]
+        A [2:1] has the father C [2:2]
+      A [1:1] has different mothers:
+        A [1:1] has the mother C [1:3]
+        A [2:1] has the mother D [2:3]
+        A [3:1] has the mother B [3:3]
+      B [1:2] is both a father and a mother:
+        A [1:1] has the father B [1:2]
+        A [3:1] has the mother B [3:3]
+      C [1:3] is both a father and a mother:
+        A [1:1] has the mother C [1:3]
+        A [2:1] has the father C [2:2]
+
+    References to missing entries (3)
+      A [2:1] | continued on sheet 9
+      A [3:1] | same as sheet 1 no. 4
+      A [3:1] | same as sheet 1 no. 4
+
+    """
+}

@@ -29,5 +29,9 @@ diff "$examples/disputed.out" out
 expect_exit 2 "$PROGRAM" missing
 expect_text err 'no such file or folder'
 
+# A report that couldn't be written mustn't pass for a clean one.
+expect_exit 2 sh -c '"$@" > /dev/full' sh "$PROGRAM" "$examples"/lind/*.txt
+expect_text err 'the output is incomplete'
+
 expect_exit 0 "$PROGRAM" --help
 expect_text out usage
