@@ -1,0 +1,55 @@
+// Invents families, and writes them out as sheets.
+import random
+import ./sheet { Entry, Place, Reference, Sheet }
+
+// An entry is a spot, which is 10 times its sheet's position plus its number, from 1 to 7.
+pub data Pointer { from: Int, to: Int, is_continuation: Bool }
+pub data Invention { sheet_count: Int, spots: List<Int>, pointers: List<Pointer> }
+
+pub fn invent(edit rng: random.Rng) -> Invention {
+  sheet_count = 1 + rng.below(4)
+  var spots = List<Int>(), pointers = List<Pointer>()
+  for page in 0..sheet_count {
+    spots.push(10 * page + 1)
+    for number in 2..=7 {
+      if spots.has(10 * page + number / 2) and rng.below(3) > 0 { spots.push(10 * page + number) }
+    }
+  }
+
+  for _ in 0..rng.below(8) {
+    from = spots[rng.below(spots.size)]
+    is_continuation = rng.below(3) == 0
+    to = if is_continuation {
+      10 * rng.below(sheet_count) + 1
+    } else {
+      spots[rng.below(spots.size)]
+    }
+
+    pointers.push_unique(Pointer { from, to, is_continuation })
+  }
+
+  Invention { sheet_count, spots, pointers }
+}
+
+// Everyone has the same name. The sheets get these numbers, and all else is in a random order.
+pub fn Invention.sheets(self, numbers: [Int], edit rng: random.Rng) -> List<Sheet> {
+  var sheets = List<Sheet>()
+  for page in 0..@sheet_count {
+    var entries = List<Entry>()
+    for spot in @spots.filter(spot => spot / 10 == page) {
+      var references = @pointers.filter(pointer => pointer.from == spot).map(pointer => {
+        to = Place { sheet: numbers[pointer.to / 10], number: pointer.to % 10 }
+        if pointer.is_continuation { Reference.continued_on(to.sheet) } else { :same_as(to) }
+      })
+
+      rng.shuffle(edit references)
+      entries.push(Entry { number: spot % 10, name: "Per Persson", references })
+    }
+
+    rng.shuffle(edit entries)
+    sheets.push(Sheet { number: numbers[page], entries })
+  }
+
+  rng.shuffle(edit sheets)
+  sheets
+}
