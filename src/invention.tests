@@ -31,6 +31,16 @@ pub fn invent(edit rng: random.Rng) -> Invention {
   Invention { sheet_count, spots, pointers }
 }
 
+// The spots of an entry's father and mother, where its sheet has them.
+pub fn Invention.parents(self, child: Int) -> Map<Text, Int> {
+  var parents = Map<Text, Int>()
+  father = child + child % 10
+  if father / 10 != child / 10 { return parents }
+  if @spots.has(father) { parents["father"] = father }
+  if @spots.has(father + 1) { parents["mother"] = father + 1 }
+  parents
+}
+
 // Everyone has the same name. The sheets get these numbers, and all else is in a random order.
 pub fn Invention.sheets(self, numbers: [Int], edit rng: random.Rng) -> List<Sheet> {
   var sheets = List<Sheet>()

@@ -4,11 +4,24 @@ import ./invention { Invention, Pointer }
 
 // Everything that the command reports, with each person named by their lowest spot.
 pub data Findings {
-  people: Set<(Int, Int)>,
-  refused: Set<Pointer>,
-  rivals: Set<(Int, Bool)>,  // a child, and whether the fathers are the ones who differ
-  mixed: Set<Int>,
-  lines: List<Text>,
+  exit_code: Int,
+  people: List<(Int, Int)> = [],  // each spot, and its person
+  subjects: List<Int> = [],
+  line_counts: List<(Int, Int)> = [],
+  conflicts: List<(Int, Text, List<(Int, Int)>)> = [],  // who, what, and each child and parent
+  refused: Set<Pointer> = Set(),
+  refused_count: Int = 0,
+  lines: List<(Text, Bool)> = [],  // each line, and whether it's disputed
+}
+
+// The order of a report depends on the sheets' numbers, so it isn't compared. Repeats are.
+pub fn Findings.sorted(take self) -> Findings {
+  @people.sort()
+  @subjects.sort()
+  @line_counts.sort()
+  @conflicts.sort()
+  @lines.sort()
+  self
 }
 
 fn Invention.people(self, pointers: [Pointer]) -> Map<Int, Int> {
@@ -23,16 +36,15 @@ fn Invention.people(self, pointers: [Pointer]) -> Map<Int, Int> {
   person
 }
 
-// Each is a child, a parent, and whether that's the father.
-fn Invention.ties(self, pointers: [Pointer]) -> List<(Int, Int, Bool)> {
+data Tie { child: Int, parent: Int, role: Text }
+
+fn Invention.ties(self, pointers: [Pointer]) -> List<Tie> {
   person = @people(pointers)
-  var ties = List<(Int, Int, Bool)>()
-  for spot in @spots {
-    number = spot % 10
-    if number > 3 { continue }
-    father = spot - number + 2 * number
-    if @spots.has(father) { ties.push_unique((person[spot], person[father], true)) }
-    if @spots.has(father + 1) { ties.push_unique((person[spot], person[father + 1], false)) }
+  var ties = List<Tie>()
+  for child in @spots {
+    for role, parent in @parents(child) {
+      ties.push_unique(Tie { child: person[child], parent: person[parent], role })
+    }
   }
 
   ties
@@ -42,7 +54,7 @@ fn Invention.ties(self, pointers: [Pointer]) -> List<(Int, Int, Bool)> {
 fn Invention.has_loop(self, pointers: [Pointer]) -> Bool {
   var ties = @ties(pointers)
   loop {
-    left = ties.filter(tie => ties.any(above => above.0 == tie.1))
+    left = ties.filter(tie => ties.any(above => above.child == tie.parent))
     if left.size == ties.size { return not left.is_empty() }
     ties = left
   }
@@ -54,10 +66,7 @@ fn Invention.reach(self, pointers: [Pointer], start: Int) -> List<Int> {
   while done < reached.size {
     spot = reached[done]
     done += 1
-    for parent in [spot + spot % 10, spot + spot % 10 + 1] {
-      if spot % 10 <= 3 and @spots.has(parent) { reached.push_unique(parent) }
-    }
-
+    for _, parent in @parents(spot) { reached.push_unique(parent) }
     for pointer in pointers {
       if pointer.from == spot { reached.push_unique(pointer.to) }
       if pointer.to == spot { reached.push_unique(pointer.from) }
@@ -101,31 +110,67 @@ fn subsets(pointers: [Pointer]) -> List<List<Pointer>> {
   rests + rests.map(rest => rest + pointers[..1])
 }
 
-fn lines_above(ties: [(Int, Int, Bool)], person: Int, number: Int, below: Str) -> List<Text> {
-  var lines = List<Text>()
-  for (child, parent, is_father) in ties {
-    if child != person { continue }
-    above = if is_father { 2 * number } else { 2 * number + 1 }
-    lines.push("{above}: {parent} {below}")
-    lines.extend(lines_above(ties, parent, above, "{parent} {below}"))
-  }
-
-  lines
+fn is_rival(ties: [Tie], tie: Tie) -> Bool {
+  ties.any(other => other.child == tie.child and other.role == tie.role and other != tie)
 }
 
-pub fn expected(invented: Invention) -> Findings { invented.findings() }
+fn is_mixed(ties: [Tie], tie: Tie) -> Bool {
+  ties.any(other => other.parent == tie.parent and other.role != tie.role)
+}
 
-fn Invention.findings(self) -> Findings {
-  kept = @kept()
-  person = @people(kept)
-  ties = @ties(kept)
-  subjects = @spots.filter(spot => person[spot] == spot and not ties.any(tie => tie.1 == spot))
-  rivals = ties.filter(a => ties.any(b => a.0 == b.0 and a.2 == b.2 and a.1 != b.1))
+// A line of descent, as its people from the ancestor down.
+data Line { number: Int, people: List<Int>, is_disputed: Bool = false }
+
+fn lines_above(ties: [Tie], below: Line) -> List<Line> {
+  ties.filter(tie => tie.child == below.people[0]).flat_map(tie => {
+    line = Line {
+      number: 2 * below.number + if tie.role == "father" { 0 } else { 1 },
+      people: [tie.parent] + below.people,
+      is_disputed: below.is_disputed or is_rival(ties, tie) or is_mixed(ties, tie),
+    }
+
+    [line] + lines_above(ties, line)
+  })
+}
+
+pub fn expected(invented: Invention) -> Findings {
+  kept = invented.kept()
+  person = invented.people(kept)
+  ties = invented.ties(kept)
+  everyone = invented.spots.filter(spot => person[spot] == spot)
+  subjects = everyone.filter(who => not ties.any(tie => tie.parent == who))
+  lines = subjects.flat_map(who => lines_above(ties, Line { number: 1, people: [who] }))
+  refused = invented.pointers.filter(pointer => person[pointer.from] != person[pointer.to])
+
+  // With no links, each spot is a person, and so each tie is what one sheet claims.
+  claims = invented.ties([])
+  var conflicts = List<(Int, Text, List<(Int, Int)>)>()
+  for tie in ties {
+    if is_rival(ties, tie) {
+      about = claims.filter(up => person[up.child] == tie.child and up.role == tie.role)
+      conflicts.push_unique((tie.child, "has different {tie.role}s:", pairs(about)))
+    }
+
+    if is_mixed(ties, tie) {
+      about = claims.filter(up => person[up.parent] == tie.parent)
+      conflicts.push_unique((tie.parent, "is both a father and a mother:", pairs(about)))
+    }
+  }
+
   Findings {
-    people: Set.of(@spots.map(spot => (spot, person[spot]))),
-    refused: Set.of(@pointers.filter(pointer => person[pointer.from] != person[pointer.to])),
-    rivals: Set.of(rivals.map(tie => (tie.0, tie.2))),
-    mixed: Set.of(ties.filter(a => ties.any(b => a.1 == b.1 and a.2 != b.2)).map(tie => tie.1)),
-    lines: subjects.flat_map(subject => lines_above(ties, subject, 1, "{subject}")).sorted(),
-  }
+    exit_code: if conflicts.is_empty() and refused.is_empty() { 0 } else { 1 },
+    people: invented.spots.map(spot => (spot, person[spot])),
+    subjects,
+    line_counts: everyone.map(who => {
+      (who, if subjects.has(who) { 1 } else { lines.count(line => line.people[0] == who) })
+    }),
+    conflicts,
+    refused: Set.of(refused),
+    refused_count: refused.size,
+    lines: lines.map(line => {
+      ("no. {line.number}: {line.people.map(who => "{who}").join(" ")}", line.is_disputed)
+    }),
+  }.sorted()
 }
+
+fn pairs(claims: [Tie]) -> List<(Int, Int)> { claims.map(up => (up.child, up.parent)).sorted() }
