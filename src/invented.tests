@@ -9,8 +9,10 @@ import ./model { Findings }
 import ./old_reader { OldReader }
 import ./printout { read_report }
 
-fn found(invented: Invention, numbers: [Int], edit rng: random.Rng) -> Findings {
-  sheets = invented.sheets(numbers, edit rng)
+const names: List<Text> = ["Per Persson", "?", "Pehr Persson", "Märta Holm, b. 1790", "per persson"]
+
+fn found(invented: Invention, numbers: [Int], in_use: [Text], edit rng: random.Rng) -> Findings {
+  sheets = invented.sheets(numbers, in_use, edit rng)
   for at, page in sheets { write_file("{at}", OldReader.write(page)) }
   ran = run_command(List.filled_by(sheets.size, at => "{at}").join(" "))
   expect ran.stderr == ""
@@ -43,13 +45,14 @@ fn expect_real_loops(joined: Family) {
   }
 }
 
-// Joins one invented family under its first numbering and two others, and returns the findings.
+// Joins one invented family under three numberings, and returns the findings. The first time,
+// everyone has the same name.
 fn check_invention(seed: u64) -> Findings {
   var rng = random.new(seed), numbers: List<Int> = [1, 2, 3, 4, 10, 999_999_999_999_999_999]
   invented = invent(edit rng)
   expected = model.expected(invented)
-  for _ in 0..3 {
-    expect found(invented, numbers, edit rng) == expected
+  for name_count in [1, 2, names.size] {
+    expect found(invented, numbers, names[..name_count], edit rng) == expected
     rng.shuffle(edit numbers)
   }
 
@@ -68,6 +71,9 @@ test "so do a thousand fixed ones, which have many problems of each kind" with s
   with_tool(() => {
     all = List.filled_by(1000, seed => check_invention(u64(seed)))
     expect all.count(report => report.refused.size > 1) > 100
+    expect all.count(report => report.refused_count > report.refused.size) > 50
+    expect all.count(report => report.missing.size > 1) > 100
+    expect all.count(report => report.exit_code == 0) > 100
     for fault in ["fathers:", "mothers:", "a father and a mother:"] {
       expect all.count(report => report.conflicts.any(conflict => conflict.1.ends_with(fault)))
         > 100

@@ -3,7 +3,8 @@ import random
 import ./sheet { Entry, Place, Reference, Sheet }
 
 // An entry is a spot, which is 10 times its sheet's position plus its number, from 1 to 7.
-pub data Pointer { from: Int, to: Int, is_continuation: Bool }
+// A pointer's `to` may be missing. `earlier_copies` tells the pointers apart if one is repeated.
+pub data Pointer { from: Int, to: Int, is_continuation: Bool, earlier_copies: Int = 0 }
 pub data Invention { sheet_count: Int, spots: List<Int>, pointers: List<Pointer> }
 
 pub fn invent(edit rng: random.Rng) -> Invention {
@@ -28,7 +29,27 @@ pub fn invent(edit rng: random.Rng) -> Invention {
     pointers.push_unique(Pointer { from, to, is_continuation })
   }
 
-  Invention { sheet_count, spots, pointers }
+  var invented = Invention { sheet_count, spots, pointers }
+  if rng.below(2) == 0 { invented.add_slips(edit rng) }
+  invented
+}
+
+fn Invention.add(edit self, take pointer: Pointer) {
+  while @pointers.has(pointer) { pointer.earlier_copies += 1 }
+  @pointers.push(pointer)
+}
+
+// Adds references to entries that may be missing, on a sheet that may be too, and repeats others.
+fn Invention.add_slips(edit self, edit rng: random.Rng) {
+  for _ in 0..rng.below(4) {
+    is_continuation = rng.below(3) == 0
+    to = 10 * rng.below(@sheet_count + 1) + if is_continuation { 1 } else { 1 + rng.below(9) }
+    @add(Pointer { from: @spots[rng.below(@spots.size)], to, is_continuation })
+  }
+
+  for _ in 0..rng.below(3) {
+    if rng.choice(@pointers) is some(pointer) { @add(pointer) }
+  }
 }
 
 // The spots of an entry's father and mother, where its sheet has them.
@@ -41,8 +62,8 @@ pub fn Invention.parents(self, child: Int) -> Map<Text, Int> {
   parents
 }
 
-// Everyone has the same name. The sheets get these numbers, and all else is in a random order.
-pub fn Invention.sheets(self, numbers: [Int], edit rng: random.Rng) -> List<Sheet> {
+// The sheets get these numbers, each entry gets any of the names, and all is in a random order.
+pub fn Invention.sheets(self, numbers: [Int], names: [Text], edit rng: random.Rng) -> List<Sheet> {
   var sheets = List<Sheet>()
   for page in 0..@sheet_count {
     var entries = List<Entry>()
@@ -53,7 +74,7 @@ pub fn Invention.sheets(self, numbers: [Int], edit rng: random.Rng) -> List<Shee
       })
 
       rng.shuffle(edit references)
-      entries.push(Entry { number: spot % 10, name: "Per Persson", references })
+      entries.push(Entry { number: spot % 10, name: names[rng.below(names.size)], references })
     }
 
     rng.shuffle(edit entries)

@@ -2,6 +2,11 @@
 // see a name or a sheet's number.
 import ./invention { Invention, Pointer }
 
+// A pointer as a report shows it, which is the same for each copy.
+pub type Written = (Int, Int, Bool)
+
+pub fn written(pointer: Pointer) -> Written { (pointer.from, pointer.to, pointer.is_continuation) }
+
 // Everything that the command reports, with each person named by their lowest spot.
 pub data Findings {
   exit_code: Int,
@@ -9,8 +14,9 @@ pub data Findings {
   subjects: List<Int> = [],
   line_counts: List<(Int, Int)> = [],
   conflicts: List<(Int, Text, List<(Int, Int)>)> = [],  // who, what, and each child and parent
-  refused: Set<Pointer> = Set(),
+  refused: Set<Written> = Set(),
   refused_count: Int = 0,
+  missing: List<Written> = [],
   lines: List<(Text, Bool)> = [],  // each line, and whether it's disputed
 }
 
@@ -20,6 +26,7 @@ pub fn Findings.sorted(take self) -> Findings {
   @subjects.sort()
   @line_counts.sort()
   @conflicts.sort()
+  @missing.sort()
   @lines.sort()
   self
 }
@@ -90,10 +97,10 @@ fn Invention.is_guilty(self, kept: [Pointer], trial: [Pointer], pointer: Pointer
   loops.any(subset => subset.size == fewest and subset.has(pointer))
 }
 
-fn Invention.kept(self) -> List<Pointer> {
+fn Invention.kept(self, links: [Pointer]) -> List<Pointer> {
   var kept = List<Pointer>()
   for is_continuation in [true, false] {
-    var trial = @pointers.filter(pointer => pointer.is_continuation == is_continuation)
+    var trial = links.filter(pointer => pointer.is_continuation == is_continuation)
     while @has_loop(kept + trial) {
       trial = trial.filter(pointer => not @is_guilty(kept, trial, pointer))
     }
@@ -134,13 +141,15 @@ fn lines_above(ties: [Tie], below: Line) -> List<Line> {
 }
 
 pub fn expected(invented: Invention) -> Findings {
-  kept = invented.kept()
+  links = invented.pointers.filter(pointer => invented.spots.has(pointer.to))
+  missing = invented.pointers.filter(pointer => not links.has(pointer))
+  kept = invented.kept(links)
   person = invented.people(kept)
   ties = invented.ties(kept)
   everyone = invented.spots.filter(spot => person[spot] == spot)
   subjects = everyone.filter(who => not ties.any(tie => tie.parent == who))
   lines = subjects.flat_map(who => lines_above(ties, Line { number: 1, people: [who] }))
-  refused = invented.pointers.filter(pointer => person[pointer.from] != person[pointer.to])
+  refused = links.filter(pointer => person[pointer.from] != person[pointer.to])
 
   // With no links, each spot is a person, and so each tie is what one sheet claims.
   claims = invented.ties([])
@@ -158,15 +167,20 @@ pub fn expected(invented: Invention) -> Findings {
   }
 
   Findings {
-    exit_code: if conflicts.is_empty() and refused.is_empty() { 0 } else { 1 },
+    exit_code: if conflicts.is_empty() and refused.is_empty() and missing.is_empty() {
+      0
+    } else {
+      1
+    },
     people: invented.spots.map(spot => (spot, person[spot])),
     subjects,
     line_counts: everyone.map(who => {
       (who, if subjects.has(who) { 1 } else { lines.count(line => line.people[0] == who) })
     }),
     conflicts,
-    refused: Set.of(refused),
+    refused: Set.of(refused.map(written)),
     refused_count: refused.size,
+    missing: missing.map(written),
     lines: lines.map(line => {
       ("no. {line.number}: {line.people.map(who => "{who}").join(" ")}", line.is_disputed)
     }),

@@ -1,7 +1,7 @@
 // Reads a printed report as a user would, and turns it into the model's terms. Every row has to be
 // understood, and every count in a heading has to be true.
 import ./invention { Invention, Pointer }
-import ./model { Findings }
+import ./model { Findings, written }
 import ./sheet { Sheet }
 
 // A row of a section, with the rows that are indented below it.
@@ -123,7 +123,12 @@ pub fn read_report(
   found.refused_count = sections.get("Refused links")?.count else 0
   person_of = Map.of_pairs(found.people)
   for item in problems(sections, "Refused links") {
-    for pointer in glossary.read_loop(item, person_of) { found.refused.add(pointer) }
+    for pointer in glossary.read_loop(item, person_of) { found.refused.add(written(pointer)) }
+  }
+
+  for item in problems(sections, "References to missing entries") {
+    found.missing.push(written(glossary.pointers[item.head]))
+    expect item.details.is_empty()
   }
 
   for item in sections["Lines of descent"].items {
