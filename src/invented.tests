@@ -3,7 +3,7 @@ import random
 import server/scenarios { run_command, write_file }
 import ./chart { Chart }
 import ./family { Family }
-import ./invention { Invention, invent }
+import ./invention { Invention, Shape, invent }
 import ./main
 import ./model { Findings }
 import ./old_reader { OldReader }
@@ -47,9 +47,10 @@ fn expect_real_loops(joined: Family) {
 
 // Joins one invented family under three numberings, and returns the findings. The first time,
 // everyone has the same name.
-fn check_invention(seed: u64) -> Findings {
-  var rng = random.new(seed), numbers: List<Int> = [1, 2, 3, 4, 10, 999_999_999_999_999_999]
-  invented = invent(edit rng)
+fn check_invention(shape: Shape, seed: u64) -> Findings {
+  var rng = random.new(seed)
+  var numbers = List.filled_by(14, page => page + 1) + [100, 999_999_999_999_999_999]
+  invented = invent(shape, edit rng)
   expected = model.expected(invented)
   for name_count in [1, 2, names.size] {
     expect found(invented, numbers, names[..name_count], edit rng) == expected
@@ -61,15 +62,15 @@ fn check_invention(seed: u64) -> Findings {
 
 fn with_tool(scene: fn()) { scenarios.run(main.main, autostart: false, scene: scene) }
 
-test "an invented family joins as the model says, however it's numbered" (seed: u64)
+test "an invented family joins as the model says, however it's numbered" (shape: Shape, seed: u64)
     with scenarios {
-  with_tool(() => { _ = check_invention(seed) })
+  with_tool(() => { _ = check_invention(shape, seed) })
 }
 
 test "so do a thousand fixed ones, which have many problems of each kind" with scenarios {
   set_time_limit(120s)
   with_tool(() => {
-    all = List.filled_by(1000, seed => check_invention(u64(seed)))
+    all = List.filled_by(1000, seed => check_invention(:crowded, u64(seed)))
     expect all.count(report => report.refused.size > 1) > 100
     expect all.count(report => report.refused_count > report.refused.size) > 50
     expect all.count(report => report.missing.size > 1) > 100
@@ -78,5 +79,23 @@ test "so do a thousand fixed ones, which have many problems of each kind" with s
       expect all.count(report => report.conflicts.any(conflict => conflict.1.ends_with(fault)))
         > 100
     }
+  })
+}
+
+test "so do large ones, with long lines of descent" with scenarios {
+  set_time_limit(120s)
+  with_tool(() => {
+    all = List.filled_by(100, seed => check_invention(:sprawling, u64(seed)))
+    expect all.count(report => report.people.size > 100) > 20
+    expect all.count(report => report.lines.size > 500) > 10
+    expect all.count(report => report.refused.size > 0) > 20
+  })
+}
+
+test "so do ones whose loops need many links" with scenarios {
+  set_time_limit(120s)
+  with_tool(() => {
+    all = List.filled_by(300, seed => check_invention(:circling, u64(seed)))
+    expect all.count(report => report.refused.size > 4) > 100
   })
 }

@@ -2,36 +2,94 @@
 import random
 import ./sheet { Entry, Place, Reference, Sheet }
 
-// An entry is a spot, which is 10 times its sheet's position plus its number, from 1 to 7.
+// An entry is a spot, which is 100 times its sheet's position plus its number, from 1 to 31.
+pub fn spot_at(page: Int, number: Int) -> Int { 100 * page + number }
+pub fn page_of(spot: Int) -> Int { spot / 100 }
+pub fn number_of(spot: Int) -> Int { spot % 100 }
+
 // A pointer's `to` may be missing. `earlier_copies` tells the pointers apart if one is repeated.
 pub data Pointer { from: Int, to: Int, is_continuation: Bool, earlier_copies: Int = 0 }
 pub data Invention { sheet_count: Int, spots: List<Int>, pointers: List<Pointer> }
 
-pub fn invent(edit rng: random.Rng) -> Invention {
-  sheet_count = 1 + rng.below(4)
-  var spots = List<Int>(), pointers = List<Pointer>()
-  for page in 0..sheet_count {
-    spots.push(10 * page + 1)
-    for number in 2..=7 {
-      if spots.has(10 * page + number / 2) and rng.below(3) > 0 { spots.push(10 * page + number) }
-    }
+pub type Shape =
+  | crowded    // up to 4 small sheets, with references that go anywhere
+  | sprawling  // up to 12 large sheets that continue each other, with a few mistakes
+  | circling   // up to 12 tiny sheets, whose references make long loops that cross
+
+pub fn invent(shape: Shape, edit rng: random.Rng) -> Invention {
+  var invented = match shape {
+    :crowded => crowded(edit rng)
+    :sprawling => sprawling(edit rng)
+    :circling => circling(edit rng)
   }
 
-  for _ in 0..rng.below(8) {
-    from = spots[rng.below(spots.size)]
-    is_continuation = rng.below(3) == 0
-    to = if is_continuation {
-      10 * rng.below(sheet_count) + 1
-    } else {
-      spots[rng.below(spots.size)]
-    }
-
-    pointers.push_unique(Pointer { from, to, is_continuation })
-  }
-
-  var invented = Invention { sheet_count, spots, pointers }
   if rng.below(2) == 0 { invented.add_slips(edit rng) }
   invented
+}
+
+fn unlinked(sheet_count: Int, last_number: Int, edit rng: random.Rng) -> Invention {
+  var spots = List<Int>()
+  for page in 0..sheet_count {
+    spots.push(spot_at(page, 1))
+    for number in 2..=last_number {
+      if spots.has(spot_at(page, number / 2)) and rng.below(3) > 0 {
+        spots.push(spot_at(page, number))
+      }
+    }
+  }
+
+  Invention { sheet_count, spots, pointers: [] }
+}
+
+fn crowded(edit rng: random.Rng) -> Invention {
+  var invented = unlinked(1 + rng.below(4), 7, edit rng)
+  for _ in 0..rng.below(8) {
+    invented.pointers.push_unique(invented.any_pointer(edit rng))
+  }
+
+  invented
+}
+
+fn sprawling(edit rng: random.Rng) -> Invention {
+  var invented = unlinked(5 + rng.below(8), 31, edit rng)
+  for page in 1..invented.sheet_count {
+    earlier = invented.spots.filter(spot => page - 3 <= page_of(spot) < page)
+    for _ in 0..=rng.below(3) {
+      (from, to) = (pick(earlier, edit rng), spot_at(page, 1))
+      invented.add(Pointer { from, to, is_continuation: true })
+      if rng.below(4) == 0 {
+        invented.add(Pointer { from: to, to: from, is_continuation: false })
+      }
+    }
+  }
+
+  for _ in 0..rng.below(4) { invented.add(invented.any_pointer(edit rng)) }
+  invented
+}
+
+fn circling(edit rng: random.Rng) -> Invention {
+  var invented = unlinked(5 + rng.below(8), 3, edit rng)
+  is_continuation = rng.below(2) == 0
+  for _ in 0..3 {
+    var pages = List.filled_by(invented.sheet_count, page => page)
+    rng.shuffle(edit pages)
+    pages.truncate(3 + rng.below(3))
+    for at, page in pages {
+      from = pick(invented.spots.filter(spot => page_of(spot) == page), edit rng)
+      invented.add(Pointer { from, to: spot_at(pages[(at + 1) % pages.size], 1), is_continuation })
+    }
+  }
+
+  invented
+}
+
+fn pick(spots: [Int], edit rng: random.Rng) -> Int { spots[rng.below(spots.size)] }
+
+fn Invention.any_pointer(self, edit rng: random.Rng) -> Pointer {
+  from = pick(@spots, edit rng)
+  is_continuation = rng.below(3) == 0
+  to = if is_continuation { spot_at(rng.below(@sheet_count), 1) } else { pick(@spots, edit rng) }
+  Pointer { from, to, is_continuation }
 }
 
 fn Invention.add(edit self, take pointer: Pointer) {
@@ -43,8 +101,8 @@ fn Invention.add(edit self, take pointer: Pointer) {
 fn Invention.add_slips(edit self, edit rng: random.Rng) {
   for _ in 0..rng.below(4) {
     is_continuation = rng.below(3) == 0
-    to = 10 * rng.below(@sheet_count + 1) + if is_continuation { 1 } else { 1 + rng.below(9) }
-    @add(Pointer { from: @spots[rng.below(@spots.size)], to, is_continuation })
+    to = spot_at(rng.below(@sheet_count + 1), if is_continuation { 1 } else { 1 + rng.below(9) })
+    @add(Pointer { from: pick(@spots, edit rng), to, is_continuation })
   }
 
   for _ in 0..rng.below(3) {
@@ -55,8 +113,7 @@ fn Invention.add_slips(edit self, edit rng: random.Rng) {
 // The spots of an entry's father and mother, where its sheet has them.
 pub fn Invention.parents(self, child: Int) -> Map<Text, Int> {
   var parents = Map<Text, Int>()
-  father = child + child % 10
-  if father / 10 != child / 10 { return parents }
+  father = spot_at(page_of(child), 2 * number_of(child))
   if @spots.has(father) { parents["father"] = father }
   if @spots.has(father + 1) { parents["mother"] = father + 1 }
   parents
@@ -67,14 +124,18 @@ pub fn Invention.sheets(self, numbers: [Int], names: [Text], edit rng: random.Rn
   var sheets = List<Sheet>()
   for page in 0..@sheet_count {
     var entries = List<Entry>()
-    for spot in @spots.filter(spot => spot / 10 == page) {
+    for spot in @spots.filter(spot => page_of(spot) == page) {
       var references = @pointers.filter(pointer => pointer.from == spot).map(pointer => {
-        to = Place { sheet: numbers[pointer.to / 10], number: pointer.to % 10 }
+        to = Place { sheet: numbers[page_of(pointer.to)], number: number_of(pointer.to) }
         if pointer.is_continuation { Reference.continued_on(to.sheet) } else { :same_as(to) }
       })
 
       rng.shuffle(edit references)
-      entries.push(Entry { number: spot % 10, name: names[rng.below(names.size)], references })
+      entries.push(Entry {
+        number: number_of(spot),
+        name: names[rng.below(names.size)],
+        references,
+      })
     }
 
     rng.shuffle(edit entries)

@@ -61,7 +61,8 @@ fn Invention.ties(self, pointers: [Pointer]) -> List<Tie> {
 fn Invention.has_loop(self, pointers: [Pointer]) -> Bool {
   var ties = @ties(pointers)
   loop {
-    left = ties.filter(tie => ties.any(above => above.child == tie.parent))
+    children = Set.of(ties.map(tie => tie.child))
+    left = ties.filter(tie => children.has(tie.parent))
     if left.size == ties.size { return not left.is_empty() }
     ties = left
   }
@@ -83,18 +84,27 @@ fn Invention.reach(self, pointers: [Pointer], start: Int) -> List<Int> {
   reached
 }
 
-// Tries every subset of the links in this one's tangle, and blames them as NOTES.md describes.
-fn Invention.is_guilty(self, kept: [Pointer], trial: [Pointer], pointer: Pointer) -> Bool {
-  tangle = trial.filter(other => {
-    @reach(kept + trial, pointer.from).has(other.from)
-      and @reach(kept + trial, other.from).has(pointer.from)
-  })
+// Groups the links that are on trial by their tangles, in which each can reach all the others.
+fn Invention.tangles(self, kept: [Pointer], trial: [Pointer]) -> List<List<Pointer>> {
+  reach = Map.of(trial, pointer => (pointer, @reach(kept + trial, pointer.from)))
+  Set.of(trial.map(a => trial.filter(b => reach[a].has(b.from) and reach[b].has(a.from)))).keys()
+}
 
-  loops = subsets(tangle).filter(subset => @has_loop(kept + subset))
-  fewest = loops.map(subset => subset.size).min() else return false
-  culprits = tangle.filter(other => loops.all(subset => subset.has(other)))
-  if not culprits.is_empty() { return culprits.has(pointer) }
-  loops.any(subset => subset.size == fewest and subset.has(pointer))
+// Tries subsets of a tangle's links, and blames them as NOTES.md describes.
+fn Invention.guilty(self, kept: [Pointer], tangle: [Pointer]) -> List<Pointer> {
+  if not @has_loop(kept + tangle) { return [] }
+  culprits = tangle.filter(link => not @has_loop(kept + tangle.filter(other => other != link)))
+  if not culprits.is_empty() { return culprits }
+
+  var size = 1
+  loop {
+    loops = subsets(tangle, size).filter(subset => @has_loop(kept + subset))
+    if not loops.is_empty() {
+      return tangle.filter(link => loops.any(subset => subset.has(link)))
+    }
+
+    size += 1
+  }
 }
 
 fn Invention.kept(self, links: [Pointer]) -> List<Pointer> {
@@ -102,7 +112,8 @@ fn Invention.kept(self, links: [Pointer]) -> List<Pointer> {
   for is_continuation in [true, false] {
     var trial = links.filter(pointer => pointer.is_continuation == is_continuation)
     while @has_loop(kept + trial) {
-      trial = trial.filter(pointer => not @is_guilty(kept, trial, pointer))
+      guilty = @tangles(kept, trial).flat_map(tangle => @guilty(kept, tangle))
+      trial = trial.filter(pointer => not guilty.has(pointer))
     }
 
     kept.extend(trial)
@@ -111,10 +122,10 @@ fn Invention.kept(self, links: [Pointer]) -> List<Pointer> {
   kept
 }
 
-fn subsets(pointers: [Pointer]) -> List<List<Pointer>> {
-  if pointers.is_empty() { return [[]] }
-  rests = subsets(pointers[1..])
-  rests + rests.map(rest => rest + pointers[..1])
+fn subsets(pointers: [Pointer], size: Int) -> List<List<Pointer>> {
+  if size == 0 { return [[]] }
+  if pointers.size < size { return [] }
+  subsets(pointers[1..], size) + subsets(pointers[1..], size - 1).map(rest => rest + pointers[..1])
 }
 
 fn is_rival(ties: [Tie], tie: Tie) -> Bool {

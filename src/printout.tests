@@ -1,6 +1,6 @@
 // Reads a printed report as a user would, and turns it into the model's terms. Every row has to be
 // understood, and every count in a heading has to be true.
-import ./invention { Invention, Pointer }
+import ./invention { Invention, Pointer, number_of, page_of, spot_at }
 import ./model { Findings, written }
 import ./sheet { Sheet }
 
@@ -52,7 +52,7 @@ fn Glossary.of(invented: Invention, numbers: [Int], sheets: [Sheet]) -> Glossary
   var glossary = Glossary {}, labels = Map<Int, Text>()
   for page in sheets {
     for entry in page.entries {
-      spot = 10 * (numbers.find(page.number) else panic("an unknown sheet")) + entry.number
+      spot = spot_at(numbers.find(page.number) else panic("an unknown sheet"), entry.number)
       labels[spot] = "{entry.name} [{page.number}:{entry.number}]"
       glossary.spots[labels[spot]] = spot
       glossary.places[spot] = (page.number, entry.number)
@@ -66,11 +66,11 @@ fn Glossary.of(invented: Invention, numbers: [Int], sheets: [Sheet]) -> Glossary
   }
 
   for pointer in invented.pointers {
-    page = numbers[pointer.to / 10]
+    page = numbers[page_of(pointer.to)]
     words = if pointer.is_continuation {
       "continued on sheet {page}"
     } else {
-      "same as sheet {page} no. {pointer.to % 10}"
+      "same as sheet {page} no. {number_of(pointer.to)}"
     }
 
     glossary.pointers["{labels[pointer.from]} | {words}"] = pointer
