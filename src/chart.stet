@@ -1,6 +1,6 @@
 // Lays all the sheets' entries out in one list, and looks up what their numbers and references
 // point to. Nobody is merged yet.
-import ./sheet { Place, Reference, Sheet, child_number }
+import ./sheet { Entry, Place, Reference, Sheet, child_number, has_each_number_once }
 
 // One entry of one sheet. Other modules name a slot by its index in the chart.
 pub data Slot { place: Place, name: Text, references: List<Reference> }
@@ -22,10 +22,44 @@ pub type Chart {
   pub readonly links: List<Link>,
   pub readonly loose_ends: List<LooseEnd>,
 }
+  claim has_each_place_once(@slots)
   claim every up in @parentages { is_numbered_right(@slots, up) }
   claim has_every_parent(@slots, @parentages)
   claim every link in @links { is_written(@slots, link) }
   claim has_every_reference(@slots, @links, @loose_ends)
+
+pub spec fn has_each_place_once(slots: [Slot]) -> Bool {
+  every a in 0..slots.size {
+    every b in 0..slots.size { a == b or slots[a].place != slots[b].place }
+  }
+}
+
+// Every entry has a slot with its place, its name and its references, and there's no other slot.
+pub spec fn holds_the_entries(slots: [Slot], sheets: [Sheet]) -> Bool {
+  (every page in sheets {
+    every entry in page.entries {
+      any slot in slots { is_slot_of(slot, page, entry) }
+    }
+  })
+    and every slot in slots {
+      any page in sheets {
+        any entry in page.entries { is_slot_of(slot, page, entry) }
+      }
+    }
+}
+
+spec fn is_slot_of(slot: Slot, page: Sheet, entry: Entry) -> Bool {
+  slot.place.sheet == page.number
+    and slot.place.number == entry.number
+    and slot.name == entry.name
+    and slot.references == entry.references
+}
+
+spec fn has_each_sheet_once(sheets: [Sheet]) -> Bool {
+  every later in 0..sheets.size {
+    every earlier in 0..later { sheets[earlier].number != sheets[later].number }
+  }
+}
 
 // A father has twice the child's number, and a mother the next number, on the child's sheet.
 pub spec fn is_numbered_right(slots: [Slot], up: Parentage) -> Bool {
@@ -69,8 +103,18 @@ pub data RepeatedSheet { number: Int }
 
 // Each sheet has to be one that a reader accepted.
 pub fn Chart.of(sheets: [Sheet]) -> Chart {
+  proved require every page in sheets { has_each_number_once(page.entries) }
+
+  claim succeeds == has_each_sheet_once(sheets)
+  claim if succeeds { holds_the_entries(result.slots, sheets) }
+
   var numbers = Set<Int>()
-  for page in sheets {
+  for at, page in sheets {
+    invariant every earlier in 0..at { numbers.has(sheets[earlier].number) }
+    invariant every number in numbers {
+      any earlier in 0..at { sheets[earlier].number == number }
+    }
+
     if not numbers.add(page.number) { fail RepeatedSheet { number: page.number } }
   }
 
@@ -82,9 +126,27 @@ pub fn Chart.of(sheets: [Sheet]) -> Chart {
 }
 
 fn slots_of(sheets: [Sheet]) -> List<Slot> {
+  proved require has_each_sheet_once(sheets)
+  proved require every page in sheets { has_each_number_once(page.entries) }
+
+  claim holds_the_entries(result, sheets) and has_each_place_once(result)
+
   var slots = List<Slot>()
-  for page in sheets {
-    for entry in page.entries {
+  for done, page in sheets {
+    for at, entry in page.entries {
+      invariant has_each_place_once(slots)
+      invariant every other in sheets[..done] {
+        every each_entry in other.entries {
+          any slot in slots { is_slot_of(slot, other, each_entry) }
+        }
+      }
+
+      invariant every slot in slots {
+        (any other in sheets[..done] {
+          any each_entry in other.entries { is_slot_of(slot, other, each_entry) }
+        }) or any earlier in 0..at { is_slot_of(slot, page, page.entries[earlier]) }
+      }
+
       place = Place { sheet: page.number, number: entry.number }
       slots.push(Slot { place, name: entry.name, references: entry.references })
     }
@@ -132,8 +194,6 @@ fn follow_references(slots: [Slot], index: Map<Place, Size>) -> (List<Link>, Lis
 
   var links = List<Link>(), loose_ends = List<LooseEnd>()
   for from, slot in slots {
-    invariant every link in links { is_written(slots, link) }
-
     for reference in slot.references {
       if index.get(reference.target()) is some(to) {
         links.push(Link { from, to, reference })

@@ -2,7 +2,7 @@
 import glue
 import ./old_reader { OldReader }
 import ./reader { Malformed, read_sheet }
-import ./sheet { Sheet }
+import ./sheet { Sheet, has_each_number_once }
 
 // What one reader made of a text.
 pub type Reading = accepted(Sheet) | rejected(Malformed) | crashed(Text)
@@ -15,6 +15,8 @@ pub fn read_with_both(text: Str) -> Sheet {
   claim if succeeds {
     last OldReader.read(text) returned theirs and theirs == result
   }
+
+  claim if succeeds { has_each_number_once(result.entries) }
 
   old_reading = read_with_old(text)
   new_reading = read_with_new(text)

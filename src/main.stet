@@ -9,7 +9,7 @@ import ./comparison { Disagreement, read_with_both }
 import ./family { Family }
 import ./reader { Malformed }
 import ./report { Report }
-import ./sheet { Sheet }
+import ./sheet { Sheet, has_each_number_once }
 
 // Joins the sheets of numbered ancestor charts into one ancestry.
 data Options {
@@ -33,6 +33,11 @@ fn complain(message: Str) { Log.line("pedigree: {system.unquoted_line(message)}"
 
 // Goes on after a bad file, so that one run names them all, and then fails with the worst Outcome.
 fn read_sheets(files: [cli.File]) -> List<Sheet> {
+  claim if succeeds { result.size == files.size }
+  claim if succeeds {
+    every page in result { has_each_number_once(page.entries) }
+  }
+
   var sheets = List<Sheet>(), outcome = Outcome.clean
   for file in files {
     page = read_with_both(io.read_text(file.path())) catch e {

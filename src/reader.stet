@@ -1,5 +1,5 @@
 // The new reader of single sheets, which replaces the one in legacy/pedigree_sheet.py.
-import ./sheet { Entry, Number, Place, Reference, Sheet, child_number }
+import ./sheet { Entry, Number, Place, Reference, Sheet, child_number, has_each_number_once }
 
 const max_digits = 18
 
@@ -20,6 +20,8 @@ pub data Malformed { line: Int, problem: Problem }
 type Row { line: Int, text: Str }
 
 pub fn read_sheet(text: Str) -> Sheet {
+  claim if succeeds { has_each_number_once(result.entries) }
+
   rows = rows_of(text)
   heading = rows.first() else fail Malformed { line: 1, problem: :no_heading }
   number = read_heading(heading.text) else fail heading.malformed(:no_heading)
@@ -27,6 +29,8 @@ pub fn read_sheet(text: Str) -> Sheet {
 
   var entries = List<Entry>(), line_of = Map<Number, Int>()
   for row in rows[1..] {
+    invariant every entry in entries { line_of.has(entry.number) }
+
     entry = read_entry(row.text) catch problem { fail row.malformed(problem) }
     if line_of.has(entry.number) { fail row.malformed(:repeated_number) }
     line_of[entry.number] = row.line

@@ -32,6 +32,12 @@ pub fn Reference.target(self) -> Place {
 pub data Entry { number: Number, name: Text, references: List<Reference> = [] }
 pub data Sheet { number: Number, entries: List<Entry> }
 
+pub spec fn has_each_number_once(entries: [Entry]) -> Bool {
+  every later in 0..entries.size {
+    every earlier in 0..later { entries[earlier].number != entries[later].number }
+  }
+}
+
 // Returns the number of the person whose parent this is. No. 1 has no child on its sheet.
 pub fn child_number(parent: Number) -> Number? {
   claim (result is none) == (parent == 1)
