@@ -27,6 +27,8 @@ pub type Chart {
   claim has_every_parent(@slots, @parentages)
   claim every link in @links { is_written(@slots, link) }
   claim has_every_reference(@slots, @links, @loose_ends)
+  claim every end in @loose_ends { is_missing(@slots, end) }
+  claim @links.size + @loose_ends.size == @slots.sum(slot => slot.references.size)
 
 pub spec fn has_each_place_once(slots: [Slot]) -> Bool {
   every a in 0..slots.size {
@@ -82,10 +84,21 @@ pub spec fn is_written(slots: [Slot], link: Link) -> Bool {
   link.from < slots.size
     and link.to < slots.size
     and slots[link.from].references.has(link.reference)
-    and match link.reference {
-      :continued_on(page) => slots[link.to].place.sheet == page and slots[link.to].place.number == 1
-      :same_as(place) => slots[link.to].place == place
-    }
+    and names(link.reference, slots[link.to].place)
+}
+
+// The reference is written in its slot, and no slot has the place that it names.
+pub spec fn is_missing(slots: [Slot], end: LooseEnd) -> Bool {
+  end.from < slots.size
+    and slots[end.from].references.has(end.reference)
+    and every slot in slots { not names(end.reference, slot.place) }
+}
+
+pub spec fn names(reference: Reference, place: Place) -> Bool {
+  match reference {
+    :continued_on(page) => place.sheet == page and place.number == 1
+    :same_as(named) => place == named
+  }
 }
 
 pub spec fn has_every_reference(slots: [Slot], links: [Link], loose_ends: [LooseEnd]) -> Bool {
@@ -157,7 +170,8 @@ fn slots_of(sheets: [Sheet]) -> List<Slot> {
 }
 
 spec fn is_index_of(index: Map<Place, Size>, slots: [Slot]) -> Bool {
-  every place, at in index { at < slots.size and slots[at].place == place }
+  (every place, at in index { at < slots.size and slots[at].place == place })
+    and every slot in slots { index.has(slot.place) }
 }
 
 fn index_by_place(slots: [Slot]) -> Map<Place, Size> {
@@ -191,10 +205,16 @@ fn follow_references(slots: [Slot], index: Map<Place, Size>) -> (List<Link>, Lis
 
   claim every link in result.0 { is_written(slots, link) }
   claim has_every_reference(slots, result.0, result.1)
+  claim every end in result.1 { is_missing(slots, end) }
+  claim result.0.size + result.1.size == slots.sum(slot => slot.references.size)
 
   var links = List<Link>(), loose_ends = List<LooseEnd>()
   for from, slot in slots {
-    for reference in slot.references {
+    invariant links.size + loose_ends.size == slots[..from].sum(done => done.references.size)
+
+    for at, reference in slot.references {
+      invariant links.size + loose_ends.size == slots[..from].sum(done => done.references.size) + at
+
       if index.get(reference.target()) is some(to) {
         links.push(Link { from, to, reference })
       } else {
