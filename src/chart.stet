@@ -123,7 +123,6 @@ pub fn Chart.of(sheets: [Sheet]) -> Chart {
 
   var numbers = Set<Int>()
   for at, page in sheets {
-    invariant every earlier in 0..at { numbers.has(sheets[earlier].number) }
     invariant every number in numbers {
       any earlier in 0..at { sheets[earlier].number == number }
     }
@@ -210,8 +209,6 @@ fn follow_references(slots: [Slot], index: Map<Place, Size>) -> (List<Link>, Lis
 
   var links = List<Link>(), loose_ends = List<LooseEnd>()
   for from, slot in slots {
-    invariant links.size + loose_ends.size == slots[..from].sum(done => done.references.size)
-
     for at, reference in slot.references {
       invariant links.size + loose_ends.size == slots[..from].sum(done => done.references.size) + at
 

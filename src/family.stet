@@ -123,7 +123,13 @@ pub fn Family.people(self) -> List<Size> {
 pub fn Family.is_subject(self, person: Size) -> Bool { @generation[person] == 0 }
 
 // What a sheet's statement about two slots says about their people.
+pub spec fn tie_of(person_of: [Size], stated: Parentage) -> Parentage {
+  Parentage { ..stated, child: person_of[stated.child], parent: person_of[stated.parent] }
+}
+
 pub fn Family.between_people(self, stated: Parentage) -> Parentage {
+  claim result == tie_of(@person_of, stated)
+
   Parentage {
     child: @person_of[stated.child],
     parent: @person_of[stated.parent],
