@@ -1,7 +1,7 @@
 // Joins a chart's slots into people.
 import graph
 import ./chart { Chart, Link, Parentage }
-import ./loops { Loop, blamed_links, find_loops, is_blamed }
+import ./loops { Loop, blamed_links, find_loops, is_blamed, is_real }
 import ./merging { joins_only_linked, merge, respects }
 
 // A person is named by the index of the first slot that holds them.
@@ -20,6 +20,8 @@ pub type Family {
   claim every at, link in @chart.links {
     is_blamed(@loops, at) or @person_of[link.from] == @person_of[link.to]
   }
+
+  claim every found in @loops { is_real(@chart, found) }
 
   // A link is refused exactly when its ends are different people.
   claim every at, link in @chart.links {

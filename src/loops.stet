@@ -13,8 +13,27 @@ import ./chart { Chart, Parentage }
 // A link is named by its index in the chart.
 pub type Move = climb(Parentage) | cross(Size)
 
-// The links that were blamed for one loop, and its moves from child to parent.
-pub data Loop { blamed: List<Size>, moves: List<Move> }
+// The links that were blamed for one loop, its moves, and the slot that each move leaves.
+pub data Loop { blamed: List<Size>, moves: List<Move>, stops: List<Size> }
+
+// It begins with a climb, comes back without visiting a slot twice, and crosses all that it blames.
+pub spec fn is_real(chart: Chart, found: Loop) -> Bool {
+  found.stops.size == found.moves.size
+    and found.moves.first() is some(:climb(_))
+    and (every at, move in found.moves {
+      leads(chart, move, found.stops[at], found.stops.get(at + 1) else found.stops[0])
+    })
+    and (every later, stop in found.stops { not found.stops[..later].has(stop) })
+    and every link in found.blamed { found.moves.has(:cross(link)) }
+}
+
+pub spec fn leads(chart: Chart, move: Move, from: Size, to: Size) -> Bool {
+  match move {
+    :climb(up) => chart.parentages.has(up) and up.child == from and up.parent == to
+    :cross(at) => chart.links.get(at) is some(link)
+      and ((link.from == from and link.to == to) or (link.from == to and link.to == from))
+  }
+}
 
 pub spec fn is_blamed(loops: [Loop], link: Size) -> Bool {
   any found in loops { found.blamed.has(link) }
@@ -29,20 +48,81 @@ pub fn blamed_links(loops: [Loop]) -> Set<Size> {
 }
 
 // A move from one node to another. `suspect` is its link, unless that has already been kept. The
-// length of a loop is its number of suspects.
-type Edge { from: Size, to: Size, move: Move, suspect: Size? = none }
+// length of a loop is its number of suspects. `slot` is `from`, before any tangle renumbers that.
+type Edge { from: Size, to: Size, slot: Size, move: Move, suspect: Size? = none }
+
+fn Edge.of(from: Size, to: Size, move: Move, suspect: Size? = none) -> Edge {
+  Edge { from, to, slot: from, move, suspect }
+}
+
+// A loop's story is easiest to follow from a child to a parent, so it begins with a climb.
+fn Loop.along(route: [Edge], take blamed: List<Size>) -> Loop {
+  start = route.find_where(edge => edge.move is :climb(_)) else panic("a loop has a climb")
+  edges = route[start..] + route[..start]
+  Loop { blamed, moves: edges.map(edge => edge.move), stops: edges.map(edge => edge.slot) }
+}
 
 // Returns loops whose blamed links are all that have to go for the rest to make no loop.
 pub fn find_loops(chart: Chart) -> List<Loop> {
+  claim every found in result { is_real(chart, found) }
+
+  // Nothing is proved of the search, so each loop is checked before a link is left out for it.
+  loops = search_for_loops(chart)
+  if not are_real(chart, loops) { panic("a link was blamed for a loop that isn't there") }
+  loops
+}
+
+fn are_real(chart: Chart, loops: [Loop]) -> Bool {
+  claim if result {
+    every found in loops { is_real(chart, found) }
+  }
+
+  if loops.is_empty() { return true }
+  parentages = Set.of(chart.parentages)
+  loops.all(found => found.can_be_walked(chart, parentages))
+}
+
+fn Loop.can_be_walked(self, chart: Chart, parentages: Set<Parentage>) -> Bool {
+  proved require every up in parentages { chart.parentages.has(up) }
+
+  claim if result { is_real(chart, self) }
+
+  if @stops.size != @moves.size or @moves.first() is not some(:climb(_)) { return false }
+
+  var visited = Set<Size>()
+  for at, move in @moves {
+    invariant every done in 0..at {
+      visited.has(@stops[done]) and not @stops[..done].has(@stops[done])
+    }
+
+    invariant every done in 0..at {
+      leads(chart, @moves[done], @stops[done], @stops.get(done + 1) else @stops[0])
+    }
+
+    (from, to) = (@stops[at], @stops.get(at + 1) else @stops[0])
+    is_step = match move {
+      :climb(up) => parentages.has(up) and (up.child, up.parent) == (from, to)
+      :cross(index) => chart.links.get(index) is some(link)
+        and ((link.from, link.to) == (from, to) or (link.to, link.from) == (from, to))
+    }
+
+    if not is_step or not visited.add(from) { return false }
+  }
+
+  made = Set.of(@moves)
+  @blamed.all(link => made.has(:cross(link)))
+}
+
+fn search_for_loops(chart: Chart) -> List<Loop> {
   var loops = List<Loop>()
-  var edges = chart.parentages.map(up => Edge { from: up.child, to: up.parent, move: :climb(up) })
+  var edges = chart.parentages.map(up => Edge.of(up.child, up.parent, :climb(up)))
 
   // Continuations go first, so that a mistaken cross-reference doesn't cut off a whole sheet.
   for is_continuation in [true, false] {
     for at, link in chart.links {
       if (link.reference is :continued_on(_)) != is_continuation { continue }
-      edges.push(Edge { from: link.from, to: link.to, move: :cross(at), suspect: at })
-      edges.push(Edge { from: link.to, to: link.from, move: :cross(at), suspect: at })
+      edges.push(Edge.of(link.from, link.to, :cross(at), suspect: at))
+      edges.push(Edge.of(link.to, link.from, :cross(at), suspect: at))
     }
 
     loops.extend(untangle(chart.slots.size, edges))
@@ -116,7 +196,7 @@ fn Tangle.loop_with_culprits(self) -> Loop? {
   routes =
     @edges.filter(edge => edge.suspect == culprit).map(edge => @route_from(edit search, edge))
   route = routes.min_by(edges => length_of(edges)) else panic("a link has two edges")
-  Loop { blamed: culprits, moves: route.map(edge => edge.move) }
+  Loop.along(route, culprits)
 }
 
 // Returns loops of the least length, which between them blame each link that's on any such loop.
@@ -146,7 +226,7 @@ fn Tangle.shortest_loops_within(self, limit: Int) -> List<Loop> {
     if blamed.has(link) { continue }  // One loop is enough to explain a link.
     fresh = route.filter_map(edge => edge.suspect).filter(suspect => not blamed.has(suspect))
     blamed.extend(fresh)
-    loops.push(Loop { blamed: fresh, moves: route.map(edge => edge.move) })
+    loops.push(Loop.along(route, fresh))
   }
 
   loops

@@ -73,3 +73,26 @@ test "of two links that make a loop together, one that's written at both ends is
     "Sheet 2; 1. B | same as sheet 1 no. 2; 2. C | same as sheet 1 no. 1",
   ]) == ["2:2>1:1"]
 }
+
+test "the check rejects a loop that can't be walked, has a detour or blames a bystander" {
+  drawn = chart_of([
+    "Sheet 1; 1. A; 2. B | same as sheet 1 no. 1 | same as sheet 2 no. 1",
+    "Sheet 2; 1. B",
+  ])
+
+  climb = Move.climb(drawn.parentages[0])
+  real = Loop { blamed: [0], moves: [climb, :cross(0)], stops: [0, 1] }
+  expect find_loops(drawn) == [real] and are_real(drawn, [real])
+
+  made_up = Move.climb(Parentage { child: 0, parent: 1, role: :mother })
+  wrong = each(
+    Loop { ..real, blamed: [0, 1] },
+    Loop { ..real, moves: [made_up, :cross(0)] },
+    Loop { ..real, stops: [0] },
+    Loop { blamed: [1], moves: [climb, :cross(1)], stops: [0, 1] },
+    Loop { blamed: [1], moves: [:cross(1), :cross(1)], stops: [1, 2] },
+    Loop { blamed: [1], moves: [climb, :cross(1), :cross(1), :cross(0)], stops: [0, 1, 2, 1] },
+  )
+
+  expect not are_real(drawn, [real, wrong])
+}

@@ -74,9 +74,7 @@ fn Report.refusals(self) -> Text {
 
   var text = heading("Refused links", @joined.refused.size)
   for found in @joined.loops {
-    // The story is easiest to follow from a child to a parent.
-    start = found.moves.find_where(move => move is :climb(_)) else panic("a loop has a climb")
-    for at, move in found.moves[start..] + found.moves[..start] {
+    for at, move in found.moves {
       match move {
         :climb(up) => {
           if at == 0 {
