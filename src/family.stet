@@ -29,9 +29,17 @@ pub type Family {
   }
   claim every at in @refused { at < @chart.links.size }
 
+  // No chain of refused links makes two entries one person.
+  claim joins_only_linked(@person_of, accepted_links(@chart.links, @person_of))
+
   claim every up in @chart.parentages {
     @generation[@person_of[up.parent]] > @generation[@person_of[up.child]]
   }
+
+// The links whose ends are one person.
+pub spec fn accepted_links(links: [Link], person_of: [Size]) -> [Link] {
+  links.filter(link => person_of.get(link.from) == person_of.get(link.to))
+}
 
 // However far up a line goes, from parent to parent, it never comes back to where it began.
 pub proof fn nobody_is_their_own_ancestor(joined: Family, line: [Parentage]) {
@@ -51,7 +59,8 @@ pub fn Family.join(take chart: Chart) -> Family {
   claim result.chart == old chart
 
   loops = find_loops(chart)
-  person_of = merge(chart.slots.size, kept_links(chart.links, loops))
+  kept = kept_links(chart.links, loops)
+  person_of = merge(chart.slots.size, kept)
   generation = generations(chart.parentages, person_of)
   refused = unjoined_links(chart.links, person_of)
   Family { chart, loops, refused, person_of, generation }
