@@ -35,6 +35,15 @@ pub type Family {
   claim every up in @chart.parentages {
     @generation[@person_of[up.parent]] > @generation[@person_of[up.child]]
   }
+  claim every person, height in @generation {
+    height == 0 or is_a_parent(@chart.parentages, @person_of, person)
+  }
+
+pub spec fn is_a_parent(parentages: [Parentage], person_of: [Size], person: Int) -> Bool {
+  any up in parentages {
+    person_of.get(up.parent) is some(parent) and parent == person
+  }
+}
 
 // The links whose ends are one person.
 pub spec fn accepted_links(links: [Link], person_of: [Size]) -> [Link] {
@@ -97,6 +106,7 @@ fn unjoined_links(links: [Link], person_of: [Size]) -> Set<Size> {
 fn generations(parentages: [Parentage], person_of: [Size]) -> List<Size> {
   claim result.size == person_of.size
   claim every up in parentages { result[person_of[up.parent]] > result[person_of[up.child]] }
+  claim every person, height in result { height == 0 or is_a_parent(parentages, person_of, person) }
 
   edges = parentages.map(up => (Int(person_of[up.parent]), Int(person_of[up.child])))
   children = graph.Graph.from_edges(person_of.size, edges) else panic("each person is a slot")
@@ -131,7 +141,11 @@ pub fn Family.people(self) -> List<Size> {
 }
 
 // A subject is nobody's parent. Everyone else is an ancestor.
-pub fn Family.is_subject(self, person: Size) -> Bool { @generation[person] == 0 }
+pub fn Family.is_subject(self, person: Size) -> Bool {
+  claim result == not is_a_parent(@chart.parentages, @person_of, person)
+
+  @generation[person] == 0
+}
 
 // What a sheet's statement about two slots says about their people.
 pub spec fn tie_of(person_of: [Size], stated: Parentage) -> Parentage {
@@ -150,5 +164,12 @@ pub fn Family.between_people(self, stated: Parentage) -> Parentage {
 
 // Who is whose parent. What several sheets repeat is here once.
 pub fn Family.ties(self) -> List<Parentage> {
+  claim every stated in @chart.parentages { result.has(tie_of(@person_of, stated)) }
+  claim every tie in result {
+    any stated in @chart.parentages { tie == tie_of(@person_of, stated) }
+  }
+
+  claim every tie in result { result.count_of(tie) == 1 }
+
   Set.of(@chart.parentages.map(stated => @between_people(stated))).keys()
 }
