@@ -43,5 +43,5 @@ test "lines are counted even if there are too many to follow" {
 
   sheets.push("Sheet 101; 1. A; 2. Z")
   joined = family_of(sheets.map(text => text[..]))
-  expect Descent.of(joined).line_counts(joined).last() == Nat.from_u64(2).pow(100)
+  expect Descent.of(joined).line_counts.last() == Nat.from_u64(2).pow(100)
 }

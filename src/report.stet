@@ -22,7 +22,7 @@ fn heading(title: Str, count: Int) -> Text { "\n{title} ({count})\n" }
 
 // The subjects and the distinct ancestors, each with their other entries.
 pub fn Report.people(self) -> Text {
-  counts = @descent.line_counts(@joined)
+  counts = @descent.line_counts
   var other_entries = List<Text>.filled(@labels.size, "")
   for slot, person in @joined.person_of {
     if slot != person { other_entries[person].add("    also {@labels[slot]}\n") }
@@ -105,7 +105,7 @@ fn Report.loose_ends(self) -> Text {
 // Passes the text on a line at a time, since there may be more than would fit in memory.
 pub fn Report.write_lines<E>(self, add: fn([u8]) fails E) {
   disputed = disputed_ties(@joined)
-  counts = @descent.line_counts(@joined)
+  counts = @descent.line_counts
   ancestors = @joined.people().filter(person => not @joined.is_subject(person))
   var total = Nat.zero()
   for ancestor in ancestors { total = total.add(counts[ancestor]) }
