@@ -127,17 +127,109 @@ fn count_lines(ties_below: [List<Parentage>], joined: Family) -> List<Nat> {
   counts
 }
 
+// The ties lead from the ancestor down, each from the child of the one before.
+pub spec fn leads_down(ties_below: [List<Parentage>], ancestor: Size, line: [Parentage]) -> Bool {
+  every at, tie in line {
+    ties_below.get(if at == 0 { ancestor } else { line[at - 1].child }) is some(ties)
+      and ties.has(tie)
+  }
+}
+
+// They go all the way to someone who has no child.
+pub spec fn is_line(ties_below: [List<Parentage>], ancestor: Size, line: [Parentage]) -> Bool {
+  leads_down(ties_below, ancestor, line)
+    and line.last() is some(tie)
+    and ties_below.get(tie.child) is some(ties)
+    and ties.is_empty()
+}
+
+// A tie that's still to be followed, with the length of the line above it.
+data Fork { length: Size, tie: Parentage }
+
+// Following the fork from the present line can lead to `other`.
+spec fn leads_to(fork: Fork, line: [Parentage], other: [Parentage]) -> Bool {
+  fork.length < other.size
+    and fork.length <= line.size
+    and other[fork.length] == fork.tie
+    and every at in 0..fork.length { other[at] == line[at] }
+}
+
+spec fn are_open(
+  ties_below: [List<Parentage>],
+  ancestor: Size,
+  line: [Parentage],
+  pending: [Fork],
+) -> Bool {
+  every at, fork in pending {
+    fork.length <= line.size
+      and (fork.length == line.size or line[fork.length] != fork.tie)
+      and ties_below.get(if fork.length == 0 { ancestor } else { line[fork.length - 1].child })
+        is some(ties)
+      and ties.has(fork.tie)
+      and every earlier in 0..at {
+        pending[earlier].length <= fork.length and pending[earlier] != fork
+      }
+  }
+}
+
+spec fn lines_ahead(pending: [Fork], counts: [Nat]) -> Int {
+  pending.sum(fork => count_of_child(counts, fork.tie))
+}
+
+// The first tie comes last, so that it's taken first.
+fn forks(ties: [Parentage], length: Size) -> List<Fork> {
+  claim every counts: List<Nat> {
+    lines_ahead(result, counts) == ties.sum(tie => count_of_child(counts, tie))
+  }
+
+  ties.reversed().map(tie => Fork { length, tie })
+}
+
+// The claims of `each_line` are about the calls of this, so nothing else may call `visit`.
+fn pass_on<E>(line: [Parentage], visit: fn([Parentage]) fails E) { visit(line) }
+
 // Passes each of an ancestor's lines to `visit`, as its ties from the ancestor down to a subject.
 // The lines can double with each generation, so only one is kept at a time.
 pub fn Descent.each_line<E>(self, ancestor: Size, visit: fn([Parentage]) fails E) {
-  // Each tie that's still to be followed is kept with the length of the line above it.
-  var line = List<Parentage>(), pending = List<(Size, Parentage)>()
-  for tie in reverse @ties_below[ancestor] { pending.push((0, tie)) }
-  while pending.pop() is some((length, tie)) {
-    line.truncate(length)
-    line.push(tie)
-    if @ties_below[tie.child].is_empty() { visit(line) }
-    for next in reverse @ties_below[tie.child] { pending.push((line.size, next)) }
+  claim before pass_on(passed, _) { is_line(@ties_below, ancestor, passed) }
+  claim before pass_on(passed, _) {
+    every pass_on(earlier, _) returned _ { earlier != passed }
+  }
+
+  claim if succeeds {
+    every wanted: List<Parentage> {
+      if is_line(@ties_below, ancestor, wanted) {
+        any pass_on(passed, _) returned _ { passed == wanted }
+      }
+    }
+  }
+
+  claim if succeeds and not @ties_below[ancestor].is_empty() {
+    pass_on.calls.size == @line_counts[ancestor].value()
+  }
+
+  var line = List<Parentage>(), pending = forks(@ties_below[ancestor], 0)
+  while pending.pop() is some(fork) {
+    invariant leads_down(@ties_below, ancestor, line)
+      and are_open(@ties_below, ancestor, line, pending)
+    invariant every pass_on(passed, _) returned _ {
+      every open in pending { not leads_to(open, line, passed) }
+    }
+
+    invariant every wanted: List<Parentage> {
+      if is_line(@ties_below, ancestor, wanted) {
+        (any open in pending { leads_to(open, line, wanted) })
+          or any pass_on(passed, _) returned _ { passed == wanted }
+      }
+    }
+
+    invariant @ties_below[ancestor].is_empty()
+      or pass_on.calls.size + lines_ahead(pending, @line_counts) == @line_counts[ancestor].value()
+
+    line.truncate(fork.length)
+    line.push(fork.tie)
+    if @ties_below[fork.tie.child].is_empty() { pass_on(line, visit) }
+    pending.append(forks(@ties_below[fork.tie.child], line.size))
   }
 }
 
