@@ -233,13 +233,50 @@ pub fn Descent.each_line<E>(self, ancestor: Size, visit: fn([Parentage]) fails E
   }
 }
 
+// The subject is no. 1. A father has twice their child's number, and a mother the next.
+pub spec fn ancestor_number(line: [Parentage]) -> Int {
+  tie = line.first() else return 1
+  2 * ancestor_number(line[1..]) + if tie.role is :father { 0 } else { 1 }
+}
+
 // Returns the number that a line's ancestor would have if all the sheets were one. In binary it's a
 // 1 for the subject, and then a 0 for each father and a 1 for each mother on the way up.
 pub fn number_on_one_sheet(line: [Parentage]) -> Nat {
+  claim result.value() == ancestor_number(line)
+
   var limbs = List.filled(line.size / 64 + 1, u64(0))
-  for bit in 0..=line.size {
-    if bit == line.size or line[bit].role is :mother { limbs[bit / 64] |= u64(1) << (bit % 64) }
+  for bit, tie in line {
+    invariant big.limbs_value(limbs) + big.power(2, bit) * ancestor_number(line[bit..])
+      == ancestor_number(line)
+
+    if tie.role is :mother { set_bit(edit limbs, bit) }
   }
 
+  set_bit(edit limbs, line.size)
   Nat.from_limbs(limbs)
+}
+
+spec fn is_clear_from(limbs: [u64], bit: Int) -> Bool {
+  bit >= 0 and every at, limb in limbs {
+    at < bit / 64 or limb < if at == bit / 64 { 1 << (bit % 64) } else { 1 }
+  }
+}
+
+fn set_bit(edit limbs: List<u64>, bit: Size) {
+  proved require bit / 64 < limbs.size and is_clear_from(limbs, bit)
+
+  claim limbs.size == (old limbs).size and is_clear_from(limbs, bit + 1)
+  claim big.limbs_value(limbs) == big.limbs_value(old limbs) + big.power(2, bit)
+
+  proof big.value_after_store(limbs, bit / 64, limbs[bit / 64] + (1 << (bit % 64)))
+  proof big.limb_place_value(bit / 64)
+  proof power_splits(64 * (bit / 64), bit % 64)
+  limbs[bit / 64] += u64(1) << (bit % 64)
+}
+
+proof fn power_splits(a: Int, b: Int) {
+  require a >= 0 and b >= 0
+  claim big.power(2, a + b) == big.power(2, a) * (1 << b)
+
+  if b > 0 { power_splits(a, b - 1) }
 }
