@@ -2,9 +2,11 @@
 import big { Nat }
 import printf
 import ./chart { Parentage }
-import ./conflicts { disputed_ties, mixed_roles, rival_parents }
+import ./conflicts { disputed_ties, is_disputed, mixed_roles, rival_parents }
 import ./descent { Descent, number_on_one_sheet }
 import ./family { Family }
+import ./promises { mix_up, rivalry, shows_mix_ups, shows_rivals, statement }
+import ./showing { join_shows, shows }
 
 pub type Report {
   joined: read Family,
@@ -43,30 +45,73 @@ pub fn Report.people(self) -> Text {
 
 // Everything that's wrong with the charts, or none if nothing is.
 pub fn Report.problems(self) -> Text? {
+  claim shows_rivals(result else "", @joined, @labels)
+  claim shows_mix_ups(result else "", @joined, @labels)
+
   text = @conflicts() + @refusals() + @loose_ends()
   if text.is_empty() { none } else { text }
 }
 
 fn Report.conflicts(self) -> Text {
-  var found = List<Text>()
-  for group in rival_parents(@joined) {
-    tie = @joined.between_people(group[0])
-    found.push("  {@labels[tie.child]} has different {tie.role.name}s:\n{@statements(group)}")
+  claim shows_rivals(result, @joined, @labels) and shows_mix_ups(result, @joined, @labels)
+  claim result.is_empty() == not any up in @joined.chart.parentages { is_disputed(@joined, up) }
+
+  rivalries = rival_parents(@joined)
+  mix_ups = mixed_roles(@joined)
+  found = rivalries.map(group => @rivalry(group)) + mix_ups.map(group => @mix_up(group))
+  prove if rivalries.first() is some(group) {
+    @joined.chart.parentages.has(group[0]) and is_disputed(@joined, group[0])
   }
 
-  for group in mixed_roles(@joined) {
-    tie = @joined.between_people(group[0])
-    found.push("  {@labels[tie.parent]} is both a father and a mother:\n{@statements(group)}")
+  prove if mix_ups.first() is some(group) {
+    @joined.chart.parentages.has(group[0]) and is_disputed(@joined, group[0])
   }
 
   if found.is_empty() { return "" }
-  heading("Conflicting parent claims", found.size) + found.join("")
+
+  text = heading("Conflicting parent claims", found.size) + found.join("")
+  proof join_shows(found)
+  prove every item in found { shows(text, item) }
+  prove every at, group in rivalries {
+    shows(text, found[at])
+      and shows(
+        text,
+        rivalry(@labels, @joined.person_of[group[0].child], group[0].role is :father, group),
+      )
+  }
+
+  prove every at, group in mix_ups {
+    shows(text, found[rivalries.size + at])
+      and shows(text, mix_up(@labels, @joined.person_of[group[0].parent], group))
+  }
+
+  text
+}
+
+fn Report.rivalry(self, group: [Parentage]) -> Text {
+  claim result
+    == rivalry(@labels, @joined.person_of[group[0].child], group[0].role is :father, group)
+
+  tie = @joined.between_people(group[0])
+  "  {@labels[tie.child]} has different {tie.role.name}s:\n{@statements(group)}"
+}
+
+fn Report.mix_up(self, group: [Parentage]) -> Text {
+  claim result == mix_up(@labels, @joined.person_of[group[0].parent], group)
+
+  tie = @joined.between_people(group[0])
+  "  {@labels[tie.parent]} is both a father and a mother:\n{@statements(group)}"
 }
 
 fn Report.statements(self, parentages: [Parentage]) -> Text {
-  parentages
-    .map(up => "    {@labels[up.child]} has the {up.role.name} {@labels[up.parent]}\n")
-    .join("")
+  claim result == parentages.flat_map(up => statement(@labels, up))
+
+  var text = ""
+  for up in parentages {
+    text.add("    {@labels[up.child]} has the {up.role.name} {@labels[up.parent]}\n")
+  }
+
+  text
 }
 
 fn Report.refusals(self) -> Text {
