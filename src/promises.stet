@@ -1,8 +1,10 @@
 // What a report has to show, in its own words. Only claims use these, and the code in report.stet
 // mustn't, or one slip would change both.
-import ./chart { LooseEnd, Parentage }
-import ./conflicts { are_rivals, mix_roles }
+import ./chart { Parentage }
+import ./conflicts { are_rivals, is_disputed, mix_roles }
 import ./family { Family }
+import ./loops { Loop, Move, is_real }
+import ./sheet { Reference }
 import ./showing { shows }
 
 pub spec fn label(labels: [Text], slot: Int) -> [u8] {
@@ -53,4 +55,60 @@ pub spec fn shows_mix_ups(text: [u8], joined: Family, labels: [Text]) -> Bool {
       }
     }
   }
+}
+
+// An entry and one of its references, as the sheet has them.
+pub spec fn quotation(labels: [Text], from: Int, reference: Reference) -> [u8] {
+  label(labels, from) + match reference {
+    :continued_on(page) => " | continued on sheet " + signed_decimal(page)
+    :same_as(place) =>
+      " | same as sheet " + signed_decimal(place.sheet) + " no. " + signed_decimal(place.number)
+  }
+}
+
+pub spec fn shows_loose_ends(text: [u8], joined: Family, labels: [Text]) -> Bool {
+  every end in joined.chart.loose_ends {
+    shows(text, "  " + quotation(labels, end.from, end.reference) + "\n")
+  }
+}
+
+// A link is marked if its ends are different people.
+pub spec fn step(joined: Family, labels: [Text], move: Move) -> [u8] {
+  match move {
+    :climb(up) => statement(labels, up)
+    :cross(at) => {
+      link = joined.chart.links.get(at) else return []
+      is_joined = joined.person_of.get(link.from) == joined.person_of.get(link.to)
+      "    "
+        + quotation(labels, link.from, link.reference)
+        + if is_joined { "\n" } else { "  <- refused\n" }
+    }
+  }
+}
+
+pub spec fn story(joined: Family, labels: [Text], found: Loop) -> [u8] {
+  "  "
+    + label(labels, found.stops.first() else 0)
+    + " would be their own ancestor:\n"
+    + found.moves.flat_map(move => step(joined, labels, move))
+}
+
+// Each link whose ends are different people is explained by a real loop that it's in.
+pub spec fn shows_refusals(text: [u8], joined: Family, labels: [Text]) -> Bool {
+  every at, link in joined.chart.links {
+    joined.person_of[link.from] == joined.person_of[link.to] or any found in joined.loops {
+      is_real(joined.chart, found)
+        and found.moves.has(:cross(at))
+        and shows(text, story(joined, labels, found))
+    }
+  }
+}
+
+// No two claims conflict, and every reference has joined its two entries.
+pub spec fn is_clean(joined: Family) -> Bool {
+  (every up in joined.chart.parentages { not is_disputed(joined, up) })
+    and (every link in joined.chart.links {
+      joined.person_of[link.from] == joined.person_of[link.to]
+    })
+    and joined.chart.loose_ends.is_empty()
 }

@@ -5,7 +5,11 @@ import ./chart { Parentage }
 import ./conflicts { disputed_ties, is_disputed, mixed_roles, rival_parents }
 import ./descent { Descent, number_on_one_sheet }
 import ./family { Family }
-import ./promises { mix_up, rivalry, shows_mix_ups, shows_rivals, statement }
+import ./loops { Loop, Move }
+import ./promises {
+  is_clean, mix_up, quotation, rivalry, shows_loose_ends, shows_mix_ups, shows_refusals,
+  shows_rivals, statement, step, story,
+}
 import ./showing { join_shows, shows }
 
 pub type Report {
@@ -47,6 +51,15 @@ pub fn Report.people(self) -> Text {
 pub fn Report.problems(self) -> Text? {
   claim shows_rivals(result else "", @joined, @labels)
   claim shows_mix_ups(result else "", @joined, @labels)
+  claim shows_refusals(result else "", @joined, @labels)
+  claim shows_loose_ends(result else "", @joined, @labels)
+  claim (result is none) == is_clean(@joined)
+
+  prove if @joined.refused.keys().first() is some(at) {
+    @joined.refused.has(at)
+      and @joined.person_of[@joined.chart.links[at].from]
+        != @joined.person_of[@joined.chart.links[at].to]
+  }
 
   text = @conflicts() + @refusals() + @loose_ends()
   if text.is_empty() { none } else { text }
@@ -115,36 +128,52 @@ fn Report.statements(self, parentages: [Parentage]) -> Text {
 }
 
 fn Report.refusals(self) -> Text {
+  claim shows_refusals(result, @joined, @labels)
+  claim result.is_empty() == @joined.refused.is_empty()
+
   if @joined.refused.is_empty() { return "" }
-
-  var text = heading("Refused links", @joined.refused.size)
-  for found in @joined.loops {
-    for at, move in found.moves {
-      match move {
-        :climb(up) => {
-          if at == 0 {
-            text.add("  {@labels[up.child]} would be their own ancestor:\n")
-          }
-
-          text.add(@statements([up]))
-        }
-        :cross(index) => {
-          link = @joined.chart.links[index]
-          verdict = if @joined.refused.has(index) { "  <- refused" } else { "" }
-          text.add("    {@labels[link.from]} | {link.reference}{verdict}\n")
-        }
-      }
-    }
-  }
+  stories = @joined.loops.map(found => @story(found))
+  text = heading("Refused links", @joined.refused.size) + stories.join("")
+  proof join_shows(stories)
 
   text
 }
 
+fn Report.story(self, found: Loop) -> Text {
+  claim result == story(@joined, @labels, found)
+
+  var steps = ""
+  for move in found.moves { steps.add(@step(move)) }
+  "  {@labels[found.stops[0]]} would be their own ancestor:\n{steps}"
+}
+
+fn Report.step(self, move: Move) -> Text {
+  claim result == step(@joined, @labels, move)
+
+  match move {
+    :climb(up) => @statements([up])
+    :cross(index) => {
+      link = @joined.chart.links[index]
+      verdict = if @joined.refused.has(index) { "  <- refused" } else { "" }
+      "    {@labels[link.from]} | {link.reference}{verdict}\n"
+    }
+  }
+}
+
 fn Report.loose_ends(self) -> Text {
+  claim shows_loose_ends(result, @joined, @labels)
+  claim result.is_empty() == @joined.chart.loose_ends.is_empty()
+
   ends = @joined.chart.loose_ends
   if ends.is_empty() { return "" }
-  heading("References to missing entries", ends.size)
-    + ends.map(end => "  {@labels[end.from]} | {end.reference}\n").join("")
+  rows = ends.map(end => "  {@labels[end.from]} | {end.reference}\n")
+  text = heading("References to missing entries", ends.size) + rows.join("")
+  proof join_shows(rows)
+  prove every at, end in ends {
+    shows(text, rows[at]) and rows[at] == "  " + quotation(@labels, end.from, end.reference) + "\n"
+  }
+
+  text
 }
 
 // Passes the text on a line at a time, since there may be more than would fit in memory.
