@@ -7,9 +7,11 @@ import system
 import ./chart { Chart }
 import ./comparison { Disagreement, read_with_both }
 import ./family { Family }
+import ./promises { is_clean }
 import ./reader { Malformed }
 import ./report { Report }
 import ./sheet { Sheet, has_each_number_once }
+import ./showing { shows }
 
 // Joins the sheets of numbered ancestor charts into one ancestry.
 data Options {
@@ -34,6 +36,12 @@ fn complain(message: Str) { Log.line("pedigree: {system.unquoted_line(message)}"
 // Goes on after a bad file, so that one run names them all, and then fails with the worst Outcome.
 fn read_sheets(files: [cli.File]) -> List<Sheet> {
   claim if succeeds { result.size == files.size }
+  claim if succeeds {
+    every page in result {
+      any read_with_both(_) returned agreed { agreed == page }
+    }
+  }
+
   claim if succeeds {
     every page in result { has_each_number_once(page.entries) }
   }
@@ -75,6 +83,14 @@ fn read_chart(files: [cli.File]) -> Chart {
 }
 
 fn run(options: Options) -> Outcome {
+  claim if succeeds {
+    last Family.join(_) returned family and result.exit_code == if is_clean(family) { 0 } else { 1 }
+  }
+
+  claim if succeeds {
+    last Report.problems(_) returned text and io.printed() is some(out) and shows(out, text else "")
+  }
+
   joined = Family.join(read_chart(options.files))
   findings = Report.of(joined)
   problems = findings.problems()
