@@ -112,6 +112,13 @@ spec fn is_followed(from: Int, reference: Reference, links: [Link], ends: [Loose
     or (any end in ends { end.from == from and end.reference == reference })
 }
 
+// Whenever the numbers make one entry the parent of another, the chart says so.
+pub proof fn is_stated(chart: Chart, up: Parentage) {
+  require is_numbered_right(chart.slots, up)
+
+  claim chart.parentages.has(up)
+}
+
 pub data RepeatedSheet { number: Int }
 
 // Each sheet has to be one that a reader accepted.

@@ -154,6 +154,7 @@ spec fn leads_to(fork: Fork, line: [Parentage], other: [Parentage]) -> Bool {
     and every at in 0..fork.length { other[at] == line[at] }
 }
 
+// Each fork branches off the present line, none is there twice, and the lowest are last.
 spec fn are_open(
   ties_below: [List<Parentage>],
   ancestor: Size,

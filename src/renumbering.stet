@@ -1,6 +1,6 @@
 // What renumbering the sheets can't change. These are only proofs. They don't say which links are
 // refused when some are, since nothing is proved of how the search for loops chooses them.
-import ./chart { Chart, Link, Parentage, is_numbered_right, names }
+import ./chart { Chart, Link, Parentage }
 import ./family { Family }
 import ./refusals { puts_parents_higher, sound_charts_lose_no_link }
 import ./sheet { Number, Place, Reference }
@@ -73,13 +73,6 @@ proof fn statements_are_carried(change: Renumbering, before: Chart, after: Chart
       parent: change.slots[up.parent],
     })
   }
-}
-
-// Whenever the numbers make one entry the parent of another, the chart says so.
-pub proof fn is_stated(chart: Chart, up: Parentage) {
-  require is_numbered_right(chart.slots, up)
-
-  claim chart.parentages.has(up)
 }
 
 proof fn link_is_carried(change: Renumbering, before: Chart, after: Chart, link: Link) {
