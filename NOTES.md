@@ -5,11 +5,11 @@ None.
 
 ## Rules that must always hold
 1. A person's father has twice their number, and their mother the next number, on every sheet.
-2. Two entries are one person only if references join them, never because of their names. Every reference joins its two entries, or is reported.
+2. Two entries are one person only if references join them, never because of their names. Every reference joins its two entries, or is reported. It's called missing only if its entry isn't there.
 3. Nobody is their own ancestor. Every refused link is marked in a real loop, and every loop that's shown has a marked link.
 4. Renumbering the sheets and their references, or naming the files in another order, never changes a relationship, or which links are refused.
 5. Every ancestor is listed once, and every line of descent is printed once.
-6. No conflicting parent claim is hidden.
+6. No conflicting parent claim is hidden, and none is made up.
 7. No sheet is used unless the old reader and the new one read it the same way.
 8. A link between two entries that exist is reported as refused exactly when its ends are different people in the printed family.
 

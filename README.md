@@ -45,17 +45,22 @@ Each file is one sheet, in UTF-8. Blank lines, and lines that begin with `#`, ar
 - A name is any text without a `|`, and each `|` begins a reference. `continued on sheet 2` says that this person is no. 1 there.
 
 ## What's proved, and what isn't
-**Proved,** of the chart and the family that the report is made from:
-- A father has twice the child's number and a mother the next, on the same sheet, and every entry but no. 1 is someone's parent.
-- Two entries are one person only if a chain of written references connects them. Every reference joins its two entries, unless it's recorded as refused or as leading to a missing entry.
-- A link between two entries that exist is recorded as refused exactly when its ends are different people.
-- Whenever two claims give a person different fathers or different mothers, or make someone both a father and a mother, they're found together as a conflict.
+**Proved,** for every run that doesn't panic:
+- **The chart.** It has each entry that was read, once, with its name and references, and no others. One entry is another's father exactly when it has twice the number on the same sheet, and the mother when it has the next. A reference is called missing exactly when no entry has the place that it names.
+- **People.** Two entries are one person exactly when a chain of written references connects them, none of which is refused. A link is refused exactly when its ends are different people. A subject is exactly someone who's nobody's parent.
+- **Conflicts.** Whenever two claims give a person different fathers or different mothers, or make someone both a father and a mother, they're found together. No conflict is found that isn't one, and a tie is disputed exactly when it's in one.
+- **The printed problems.** Those two claims are quoted together, below a row that says who it's about and what's wrong. Each reference to a missing entry is quoted. Each refused link is shown in a loop, where just the refused links are marked. A finished report's exit code is 1 if there's any such problem, and else 0.
+- **Lines of descent.** The walk from an ancestor gives each line to a subject once, and nothing else. There are as many as were counted, and each line's number is right. Putting the lines into words is only tested.
+- **Renumbering** never changes which entry is whose parent, or whether there's a refused link. If there's none, it doesn't change who is one person either. If there is, that's only tested.
 
-**Checked on every run,** with a proof that the check can't be skipped:
-- Nobody in the joined family is their own ancestor. If a loop were missed, the program would panic.
+**Checked on every run,** with a proof that the check can't be skipped. The program panics if one of the first two fails.
+- Nobody in the joined family is their own ancestor.
+- A link is left out only for a real loop that it's in, which visits no entry twice. It's proved from this that a chart without a loop loses no link, and that each loop has a refused link in it.
 - A sheet is accepted only if both readers return the same one.
 
 **Only tested:**
-- Which links are blamed for a loop, that each explanation is a real loop with a refused link in it, that the report counts and marks just the refused links, the lines of descent, that no false conflict is found, and that renumbering changes no relationship and no refusal. Over a thousand invented families are compared with a slow model, under three numberings each.
-- The two readers and the Python writer, gathering the entries into one chart, telling that an entry is missing, and the report's wording.
-- Size. 70,000 entries on 4,681 sheets take about a second. The search for loops is quadratic at worst: one ring of 20,000 sheets takes about 15 seconds.
+- That the search finds every loop, and which of a loop's links it blames. So also that renumbering never changes which links are refused.
+- The rest of the report: the list of people, the printed lines with their counts and `(disputed)` marks, the counts in headings, the name and place that stand for an entry, and that nothing else is printed.
+- Both of those are tested by running the command on over 1,400 invented families, under three numberings each. All that it prints is read back, and compared with a slow model. They have up to 12 sheets of up to 31 entries, with namesakes, long loops, and repeated and missing references.
+- That the two readers and the Python writer follow the format. Also the messages and exit codes for bad files and lost output, and that `main` passes the exit code on.
+- Size. 70,000 entries on 4,681 sheets take about a second. The search for loops is quadratic at worst: one ring of 20,000 sheets takes about 15 seconds. Nothing proves that a run ends, or doesn't panic.
