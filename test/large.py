@@ -11,9 +11,15 @@ sys.dont_write_bytecode = True
 sys.path.insert(0, str(pathlib.Path(__file__).resolve().parent.parent / "legacy"))
 from pedigree_sheet import ContinuedOn, Entry, SameAs, Sheet, write_sheet
 
+# A few mistakes may make a run this many times as long as it is without them.
+MAX_SLOWDOWN = 25
 
-def join(title, sheets, options, exit_code, headings):
-    """Each sheet is a dict from an entry's number to its references. Returns the printed lines."""
+
+def run(title, sheets, options, exit_code, time_limit):
+    """Each sheet is a dict from an entry's number to its references.
+
+    Returns the printed lines, and the seconds that the run took.
+    """
     os.mkdir(title)
     for number, entries in sheets.items():
         sheet = Sheet(number, tuple(Entry(n, "Per", tuple(links)) for n, links in entries.items()))
@@ -21,16 +27,29 @@ def join(title, sheets, options, exit_code, headings):
 
     start = time.monotonic()
     command = [os.environ["PROGRAM"], *options, *map(str, sheets)]
-    ran = subprocess.run(command, cwd=title, capture_output=True, encoding="utf-8", timeout=300)
-    print(f"{title}: {len(sheets)} sheets in {time.monotonic() - start:.1f} s")
+    try:
+        ran = subprocess.run(command, cwd=title, capture_output=True, encoding="utf-8", timeout=time_limit)
+    except subprocess.TimeoutExpired:
+        sys.exit(f"{title}: still running after {time_limit:.0f} s")
+    seconds = time.monotonic() - start
+    print(f"{title}: {len(sheets)} sheets in {seconds:.1f} s")
 
     # A development build's runtime adds this note when a library's contract is slow to test.
     errors = [line for line in ran.stderr.splitlines() if not line.startswith("note: Testing a `require`")]
     assert (ran.returncode, errors) == (exit_code, []), (ran.returncode, errors)
-    lines = ran.stdout.splitlines()
+    return ran.stdout.splitlines(), seconds
+
+
+def join(title, sheets, options, exit_code, headings, time_limit=300):
+    lines, _ = run(title, sheets, options, exit_code, time_limit)
     printed = [line for line in lines[1:] if line and not line.startswith(" ")]
     assert printed == headings, printed
     return lines
+
+
+def time_limit_for(title, sound_sheets):
+    _, seconds = run(f"{title}, with no mistake", sound_sheets, ["--no-lines"], 0, 300)
+    return MAX_SLOWDOWN * seconds
 
 
 def blank_sheet():
@@ -66,19 +85,43 @@ def confirmed_tree():
     assert marked == [f"    Per [{len(sheets)}:8] | continued on sheet 1  <- refused"], marked
 
 
-def village(title, first_link):
-    """Ninety generations who marry each other, and one mistake that loops through them all."""
-    rng, width, depth = random.Random(1), 200, 30
-    sheets = {number: blank_sheet() for number in range(1, width * depth + 1)}
-    for at in range(width * (depth - 1)):
-        above = (at // width + 1) * width + 1
-        sheets[at + 1][8].append(first_link(above + at % width))
+WIDTH, DEPTH = 200, 30
+FIRST_TOP_SHEET = WIDTH * (DEPTH - 1) + 1
+
+
+def same_as_first(sheet):
+    return SameAs(sheet, 1)
+
+
+def village_sheets(first_link):
+    """Ninety generations who marry each other, in rows of sheets that each lead to the next row."""
+    rng = random.Random(1)
+    sheets = {number: blank_sheet() for number in range(1, WIDTH * DEPTH + 1)}
+    for at in range(WIDTH * (DEPTH - 1)):
+        above = (at // WIDTH + 1) * WIDTH + 1
+        sheets[at + 1][8].append(first_link(above + at % WIDTH))
         for number in range(10, 16, 2):
-            sheets[at + 1][number].append(SameAs(above + rng.randrange(width), 1))
-    sheets[width * (depth - 1) + 1][8].append(SameAs(1, 1))
-    ancestors = width * (depth - 1) * 11 + width * 14
+            sheets[at + 1][number].append(SameAs(above + rng.randrange(WIDTH), 1))
+    return sheets
+
+
+def village(title, first_link):
+    """One mistake loops through all the generations."""
+    sheets = village_sheets(first_link)
+    sheets[FIRST_TOP_SHEET][8].append(SameAs(1, 1))
+    ancestors = WIDTH * (DEPTH - 1) * 11 + WIDTH * 14
     join(title, sheets, ["--no-lines"], 1,
          ["Subjects (200)", f"Distinct ancestors ({ancestors})", "Refused links (1)"])
+
+
+def village_with_two_mistakes():
+    """No link is on every loop, and all the loops are as long, so every link on one is refused."""
+    sheets = village_sheets(same_as_first)
+    time_limit = time_limit_for("two mistakes", sheets)
+    sheets[FIRST_TOP_SHEET][8].append(SameAs(1, 1))
+    sheets[FIRST_TOP_SHEET + 1][8].append(SameAs(2, 1))
+    join("two mistakes", sheets, ["--no-lines"], 1,
+         ["Subjects (4473)", "Distinct ancestors (80084)", "Refused links (17759)"], time_limit)
 
 
 def ring():
@@ -92,5 +135,6 @@ def ring():
 full_tree()
 confirmed_tree()
 village("continued", ContinuedOn)
-village("cross-referenced", lambda sheet: SameAs(sheet, 1))
+village("cross-referenced", same_as_first)
+village_with_two_mistakes()
 ring()
