@@ -7,6 +7,10 @@
 // Trying the links one by one would blame whichever came last, and that depends on the sheets'
 // numbers. So links are blamed only by the shape of their tangle, and ties are blamed together.
 // A blamed link isn't always refused, since other links may join its ends. Family decides that.
+//
+// The part routes finds a tangle's shortest loops, and the part gates says where to look for them.
+part gates, routes
+
 import graph
 import ./chart { Chart, Parentage }
 
@@ -53,6 +57,10 @@ type Edge { from: Size, to: Size, slot: Size, move: Move, suspect: Size? = none 
 
 fn Edge.of(from: Size, to: Size, move: Move, suspect: Size? = none) -> Edge {
   Edge { from, to, slot: from, move, suspect }
+}
+
+fn Edge.crosses_any(self, suspects: Set<Size>) -> Bool {
+  @suspect is some(link) and suspects.has(link)
 }
 
 // A loop's story is easiest to follow from a child to a parent, so it begins with a climb.
@@ -133,7 +141,7 @@ fn search_for_loops(chart: Chart) -> List<Loop> {
 }
 
 fn without(edges: [Edge], links: Set<Size>) -> List<Edge> {
-  edges.filter(edge => not (edge.suspect is some(link) and links.has(link)))
+  edges.filter(edge => not edge.crosses_any(links))
 }
 
 // Blames suspects until no loop is left.
@@ -150,16 +158,21 @@ fn untangle(node_count: Size, edges: [Edge]) -> List<Loop> {
   loops
 }
 
-// Its nodes are numbered from 0, and `exits` has the edges that leave each.
-type Tangle { edges: List<Edge>, exits: List<List<Size>> }
+// Its nodes are numbered from 0. `exits` has the edges that leave each, and `entries` those that
+// arrive.
+type Tangle { edges: List<Edge>, exits: List<List<Size>>, entries: List<List<Size>> }
 
 fn Tangle.of(edges: [Edge]) -> Tangle {
   var numbers = Map<Size, Size>()
   for edge in edges { _ = numbers.get_or_insert(edge.from, numbers.size) }
-  var exits = List.filled(numbers.size, List<Size>())
-  for at, edge in edges { exits[numbers[edge.from]].push(at) }
   renumbered = edges.map(edge => Edge { ..edge, from: numbers[edge.from], to: numbers[edge.to] })
-  Tangle { edges: renumbered, exits }
+  var exits = List.filled(numbers.size, List<Size>()), entries = exits
+  for at, edge in renumbered {
+    exits[edge.from].push(at)
+    entries[edge.to].push(at)
+  }
+
+  Tangle { edges: renumbered, exits, entries }
 }
 
 // Labels each node, so that two have the same label if each can reach the other.
@@ -197,69 +210,4 @@ fn Tangle.loop_with_culprits(self) -> Loop? {
     @edges.filter(edge => edge.suspect == culprit).map(edge => @route_from(edit search, edge))
   route = routes.min_by(edges => length_of(edges)) else panic("a link has two edges")
   Loop.along(route, culprits)
-}
-
-// Returns loops of the least length, which between them blame each link that's on any such loop.
-// A shortest loop has no detour, so a link that only leads into it is left alone.
-fn Tangle.shortest_loops(self) -> List<Loop> {
-  // Most loops are short, and are far quicker to find under a low limit.
-  var limit = 1
-  loop {
-    loops = @shortest_loops_within(limit)
-    if not loops.is_empty() { return loops }
-    limit *= 2
-  }
-}
-
-fn Tangle.shortest_loops_within(self, limit: Int) -> List<Loop> {
-  var search = graph.Search.new(2 * @exits.size)
-  var least = limit, loops = List<Loop>(), blamed = Set<Size>()
-  for first in @edges {
-    link = first.suspect else continue
-    route = @route_within(edit search, first, least) else continue
-    if length_of(route) < least {
-      least = length_of(route)
-      loops.clear()
-      blamed.clear()
-    }
-
-    if blamed.has(link) { continue }  // One loop is enough to explain a link.
-    fresh = route.filter_map(edge => edge.suspect).filter(suspect => not blamed.has(suspect))
-    blamed.extend(fresh)
-    loops.push(Loop.along(route, fresh))
-  }
-
-  loops
-}
-
-fn length_of(route: [Edge]) -> Int { route.count(edge => edge.suspect is not none) }
-
-fn Tangle.route_from(self, edit search: graph.Search, first: Edge) -> List<Edge> {
-  @route_within(edit search, first, Int.max_value()) else panic("a tangle has a way back")
-}
-
-// Returns the shortest loop that begins with the suspect `first`, if it's within the limit.
-fn Tangle.route_within(self, edit search: graph.Search, first: Edge, limit: Int) -> List<Edge>? {
-  // allow(slow-guard): the list that's checked has one item.
-  search.start([graph.Step { to: state(first.to, false), cost: 1 }])
-  while search.next() is some((reached, length)) and length <= limit {
-    if reached == state(first.from, true) {
-      path = search.paths.path(reached) else panic("the search has just reached it")
-      return [first] + path.edges.map(at => @edges[at])
-    }
-
-    for at in @exits[reached / 2] {
-      edge = @edges[at]
-      has_climbed = reached % 2 == 1 or edge.move is :climb(_)
-      cost: u32 = if edge.suspect is none { 0 } else { 1 }
-      _ = search.relax(graph.Step { to: state(edge.to, has_climbed), cost, edge: u32(at) })
-    }
-  }
-
-  none
-}
-
-// The search has two states for each node, since coming back without a climb isn't a loop.
-fn state(node: Size, has_climbed: Bool) -> Size {
-  2 * node + if has_climbed { 1 } else { 0 }
 }

@@ -74,6 +74,40 @@ test "of two links that make a loop together, one that's written at both ends is
   ]) == ["2:2>1:1"]
 }
 
+test "every link of equally short loops is blamed, and a longer way round is kept" {
+  found = blames([
+    "Sheet 1; 1. A; 2. B | same as sheet 2 no. 1; 3. C | same as sheet 3 no. 1",
+    "Sheet 2; 1. B; 2. D | same as sheet 4 no. 1; 3. E | same as sheet 5 no. 1",
+    "Sheet 3; 1. C; 2. D | same as sheet 4 no. 1",
+    "Sheet 4; 1. D; 2. F | same as sheet 1 no. 1; 3. G | same as sheet 1 no. 1",
+    "Sheet 5; 1. E; 2. D | same as sheet 4 no. 1",
+  ])
+
+  expect found.join(" ").words().list().sorted().join(" ")
+    == "1:2>2:1 1:3>3:1 2:2>4:1 3:2>4:1 4:2>1:1 4:3>1:1"
+}
+
+test "every loop crosses a gate" (drawn: List<(u8, u8, Bool)>) {
+  var edges = List.filled_by(15, at => {
+    up = Parentage { child: at + 1, parent: 2 * at + 2, role: :father }
+    Edge.of(up.child, up.parent, :climb(up))
+  })
+
+  for link, (a, b, is_kept) in drawn {
+    (from, to) = (Int(a) % 32, Int(b) % 32)
+    both_ways = [Edge.of(from, to, :cross(link)), Edge.of(to, from, :cross(link))]
+    can_be_kept = is_kept and tangles(32, edges + both_ways).is_empty()
+    edges.extend(both_ways.map(edge => Edge {
+      ..edge,
+      suspect: if can_be_kept { none } else { link },
+    }))
+  }
+
+  for tangle in tangles(32, edges) {
+    expect tangles(tangle.exits.size, without(tangle.edges, tangle.gates())).is_empty()
+  }
+}
+
 test "the check rejects a loop that can't be walked, has a detour or blames a bystander" {
   drawn = chart_of([
     "Sheet 1; 1. A; 2. B | same as sheet 1 no. 1 | same as sheet 2 no. 1",
