@@ -87,6 +87,19 @@ test "every link of equally short loops is blamed, and a longer way round is kep
     == "1:2>2:1 1:3>3:1 2:2>4:1 3:2>4:1 4:2>1:1 4:3>1:1"
 }
 
+test "a loop is as short as another, however many climbs and continuations come after its links" {
+  (near, far) = each((2, 3), (3, 2))
+  found = blames([
+    "Sheet 1; 1. A | same as sheet 2 no. 1; 2. B | same as sheet 3 no. 1",
+    "Sheet 2; 1. A; {near}. C | same as sheet 1 no. 1; {far}. D | same as sheet 4 no. 1",
+    "Sheet 3; 1. B; 2. E | same as sheet 1 no. 1",
+    "Sheet 4; 1. D; 2. F; 4. A | continued on sheet 1",
+  ])
+
+  expect found.join(" ").words().list().sorted().join(" ")
+    == ["1:1>2:1", "1:2>3:1", "2:{near}>1:1", "2:{far}>4:1", "3:2>1:1"].sorted().join(" ")
+}
+
 test "every loop crosses a gate" (drawn: List<(u8, u8, Bool)>) {
   var edges = List.filled_by(15, at => {
     up = Parentage { child: at + 1, parent: 2 * at + 2, role: :father }
