@@ -1,7 +1,12 @@
 # Notes
 
 ## Open questions about the spec
-None.
+The spec is silent on each of these. The program does what follows the question until the owner says otherwise.
+
+- **Should one mistake that's written at both ends count as one link?** It counts as two, so neither is on every loop, and every link on the shortest loops is left out. In a closely linked family of 6,000 sheets, one wrong cross-reference costs 1 link if it's written once, and 16,766 if it's written at both ends. Two separate mistakes cost 17,759. Counting it once would cure the first case, but a link that's written twice would no longer outlast one that's written once.
+- **Should a name that looks like a slip be rejected?** A name is any text without a `|`. So `4. Per continued on sheet 2` is just a name, and sheet 2 gets a subject of its own. A carriage return without a line feed doesn't end a line, so the entries after it become part of a name. Both runs can exit with 0. Either could be a bad file instead.
+- **Should every sheet that's given twice be named in one run?** Only the first is, and only once no file is bad. They could all be named along with the bad files.
+- **Do charts with thousands of mistakes, or a loop through thousands of sheets, have to be quick?** They can take most of a minute at the sizes in README.md, and longer above them. Only charts with few mistakes, and up to 90 generations, are held to a few seconds.
 
 ## Rules that must always hold
 1. A person's father has twice their number, and their mother the next number, on every sheet.

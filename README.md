@@ -63,4 +63,4 @@ Each file is one sheet, in UTF-8. Blank lines, and lines that begin with `#`, ar
 - The rest of the report: the list of people, the printed lines with their counts and `(disputed)` marks, the counts in headings, the name and place that stand for an entry, and that nothing else is printed.
 - Both of those are tested by running the command on over 1,400 invented families, under three numberings each. All that it prints is read back, and compared with a slow model. They have up to 12 sheets of up to 31 entries, with namesakes, long loops, and repeated and missing references.
 - That the two readers and the Python writer follow the format. Also the messages and exit codes for bad files and lost output, and that main.stet hands each step's result to the next, from the files to the exit code.
-- Size. 70,000 entries on 4,681 sheets take about a second. The search for loops is quadratic at worst: one ring of 20,000 sheets takes about 15 seconds. Nothing proves that a run ends, or doesn't panic.
+- Size. 70,000 entries on 4,681 sheets take about a second, and 6,000 closely linked sheets with a few mistakes take about three. The time grows with the number of mistakes and the length of their loops, times the size of the family. Measured by hand, 2,000 stray references among 70,000 entries take about 45 seconds, and one ring of 20,000 sheets takes 15 to 30. Nothing proves that a run ends, or doesn't panic.
