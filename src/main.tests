@@ -300,3 +300,115 @@ test "a cross-reference isn't refused if a third entry joins its ends" with scen
 
     """)
 }
+
+test "a mistake that's written at both ends is one link, and is marked at both" with scenarios {
+  sheets = [
+    "Sheet 1; 1. Anna; 2. Per | same as sheet 1 no. 4; 4. Per the elder | same as sheet 1 no. 2",
+  ]
+
+  expect_report("", sheets, """
+    The old and new readers agree on 1 sheet.
+
+    Subjects (1)
+      Anna [1:1]
+
+    Distinct ancestors (2)
+      Per [1:2]
+      Per the elder [1:4]
+
+    Refused links (1)
+      Per [1:2] would be their own ancestor:
+        Per [1:2] has the father Per the elder [1:4]
+        Per [1:2] | same as sheet 1 no. 4  <- refused
+        Per the elder [1:4] | same as sheet 1 no. 2  <- refused
+
+    Lines of descent (2)
+      no. 2: Per [1:2] > Anna [1:1]
+      no. 4: Per the elder [1:4] > Per [1:2] > Anna [1:1]
+
+    """)
+}
+
+test "a mistake doesn't outlast a good link by being written at both ends" with scenarios {
+  sheets = [
+    "Sheet 1; 1. Anna; 2. Per | same as sheet 2 no. 1 | same as sheet 2 no. 2",
+    "Sheet 2; 1. Per; 2. Per the elder | same as sheet 1 no. 2",
+  ]
+
+  expect_report("", sheets, """
+    The old and new readers agree on 2 sheets.
+
+    Subjects (2)
+      Anna [1:1]
+      Per [2:1]
+
+    Distinct ancestors (2)
+      Per [1:2]
+      Per the elder [2:2]
+
+    Refused links (2)
+      Per [2:1] would be their own ancestor:
+        Per [2:1] has the father Per the elder [2:2]
+        Per [1:2] | same as sheet 2 no. 2  <- refused
+        Per the elder [2:2] | same as sheet 1 no. 2  <- refused
+        Per [1:2] | same as sheet 2 no. 1  <- refused
+
+    Lines of descent (2)
+      no. 2: Per [1:2] > Anna [1:1]
+      no. 2: Per the elder [2:2] > Per [2:1]
+
+    """)
+}
+
+test "a link's rows are in order of sheet and number, whether it's refused or not" with scenarios {
+  sheets = [
+    "Sheet 10; 1. Anna; 2. Per | same as sheet 9 no. 1 | same as sheet 9 no. 2",
+    "Sheet 9; 1. Per | same as sheet 10 no. 2; 2. Per the elder | same as sheet 10 no. 2",
+    "Sheet 11; 1. Pehr | same as sheet 9 no. 1 | same as sheet 10 no. 2",
+  ]
+
+  expect_report("--no-lines", sheets, """
+    The old and new readers agree on 3 sheets.
+
+    Subjects (1)
+      Anna [10:1]
+
+    Distinct ancestors (2)
+      Per [9:1]
+        also Per [10:2]
+        also Pehr [11:1]
+      Per the elder [9:2]
+
+    Refused links (1)
+      Per [9:1] would be their own ancestor:
+        Per [9:1] has the father Per the elder [9:2]
+        Per the elder [9:2] | same as sheet 10 no. 2  <- refused
+        Per [10:2] | same as sheet 9 no. 2  <- refused
+        Per [9:1] | same as sheet 10 no. 2
+        Per [10:2] | same as sheet 9 no. 1
+
+    """)
+}
+
+test "a mistake that one entry repeats is one link, in one loop" with scenarios {
+  sheets = [
+    "Sheet 1; 1. Anna; 2. Per; 4. Per the elder | same as sheet 1 no. 2 | same as sheet 1 no. 2",
+  ]
+
+  expect_report("--no-lines", sheets, """
+    The old and new readers agree on 1 sheet.
+
+    Subjects (1)
+      Anna [1:1]
+
+    Distinct ancestors (2)
+      Per [1:2]
+      Per the elder [1:4]
+
+    Refused links (1)
+      Per [1:2] would be their own ancestor:
+        Per [1:2] has the father Per the elder [1:4]
+        Per the elder [1:4] | same as sheet 1 no. 2  <- refused
+
+    """)
+}

@@ -45,10 +45,12 @@ def confirmed_tree():
     assert marked == [f"    Per [{len(sheets)}:8] | continued on sheet 1  <- refused"], marked
 
 
-def village(title, first_link):
+def village(title, first_link, at_both_ends=False):
     """One mistake loops through all the generations."""
     sheets = village_sheets(first_link)
     sheets[FIRST_TOP_SHEET][8].append(SameAs(1, 1))
+    if at_both_ends:
+        sheets[1][1].append(SameAs(FIRST_TOP_SHEET, 8))
     ancestors = WIDTH * (DEPTH - 1) * 11 + WIDTH * 14
     join(title, sheets, ["--no-lines"], 1,
          ["Subjects (200)", f"Distinct ancestors ({ancestors})", "Refused links (1)"])
@@ -76,5 +78,6 @@ full_tree()
 confirmed_tree()
 village("continued", ContinuedOn)
 village("cross-referenced", same_as_first)
+village("written at both ends", same_as_first, at_both_ends=True)
 village_with_two_mistakes()
 ring()
