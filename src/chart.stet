@@ -26,6 +26,7 @@ pub type Chart {
   claim every up in @parentages { is_numbered_right(@slots, up) }
   claim has_every_parent(@slots, @parentages)
   claim every link in @links { is_written(@slots, link) }
+  claim has_each_link_once(@links)
   claim has_every_reference(@slots, @links, @loose_ends)
   claim every end in @loose_ends { is_missing(@slots, end) }
   claim @links.size + @loose_ends.size == @slots.sum(slot => slot.references.size)
@@ -85,6 +86,18 @@ pub spec fn is_written(slots: [Slot], link: Link) -> Bool {
     and link.to < slots.size
     and slots[link.from].references.has(link.reference)
     and names(link.reference, slots[link.to].place)
+}
+
+// No two links of one kind are between the same two slots.
+pub spec fn has_each_link_once(links: [Link]) -> Bool {
+  every later in 0..links.size {
+    every earlier in 0..later { not are_alike(links[earlier], links[later]) }
+  }
+}
+
+spec fn are_alike(a: Link, b: Link) -> Bool {
+  (a.reference is :continued_on(_)) == (b.reference is :continued_on(_))
+    and ((a.from == b.from and a.to == b.to) or (a.from == b.to and a.to == b.from))
 }
 
 // The reference is written in its slot, and no slot has the place that it names.

@@ -46,7 +46,7 @@ fn expect_real_loops(joined: Family) {
 }
 
 // Joins one invented family under three numberings, and returns the findings. The first time,
-// everyone has the same name.
+// everyone has the same name. Then it's joined with many of its links written again.
 fn check_invention(shape: Shape, seed: u64) -> Findings {
   var rng = random.new(seed)
   var numbers = List.filled_by(14, page => page + 1) + [100, 999_999_999_999_999_999]
@@ -57,6 +57,11 @@ fn check_invention(shape: Shape, seed: u64) -> Findings {
     rng.shuffle(edit numbers)
   }
 
+  // A repeat only adds a place where a refused link is marked.
+  repeated = invented.with_repeats(edit rng)
+  again = found(repeated, numbers, names, edit rng)
+  expect Findings { ..again, refused: expected.refused } == expected
+  expect again == model.expected(repeated)
   expected
 }
 
@@ -71,8 +76,8 @@ test "so do a thousand fixed ones, which have many problems of each kind" with s
   set_time_limit(120s)
   with_tool(() => {
     all = List.filled_by(1000, seed => check_invention(:crowded, u64(seed)))
-    expect all.count(report => report.refused.size > 1) > 100
-    expect all.count(report => report.refused_count > report.refused.size) > 50
+    expect all.count(report => report.refused_count > 1) > 100
+    expect all.count(report => report.refused_count < report.refused.size) > 50
     expect all.count(report => report.missing.size > 1) > 100
     expect all.count(report => report.exit_code == 0) > 100
     for fault in ["fathers:", "mothers:", "a father and a mother:"] {
@@ -96,6 +101,6 @@ test "so do ones whose loops need many links" with scenarios {
   set_time_limit(120s)
   with_tool(() => {
     all = List.filled_by(300, seed => check_invention(:circling, u64(seed)))
-    expect all.count(report => report.refused.size > 4) > 100
+    expect all.count(report => report.refused_count > 4) > 100
   })
 }

@@ -11,6 +11,12 @@ pub fn number_of(spot: Int) -> Int { spot % 100 }
 pub data Pointer { from: Int, to: Int, is_continuation: Bool, earlier_copies: Int = 0 }
 pub data Invention { sheet_count: Int, spots: List<Int>, pointers: List<Pointer> }
 
+// References of one kind between the same two entries are one link.
+pub fn Pointer.is_same_link(self, other: Pointer) -> Bool {
+  @is_continuation == other.is_continuation
+    and [@from, @to].sorted() == [other.from, other.to].sorted()
+}
+
 pub type Shape =
   | crowded    // up to 4 small sheets, with references that go anywhere
   | sprawling  // up to 12 large sheets that continue each other, with a few mistakes
@@ -108,6 +114,19 @@ fn Invention.add_slips(edit self, edit rng: random.Rng) {
   for _ in 0..rng.below(3) {
     if rng.choice(@pointers) is some(pointer) { @add(pointer) }
   }
+}
+
+// Writes about half of the links again, at either end. A continuation can only name a no. 1.
+pub fn Invention.with_repeats(self, edit rng: random.Rng) -> Invention {
+  var repeated = self
+  for pointer in @pointers.filter(pointer => @spots.has(pointer.to)) {
+    if rng.below(4) == 0 { repeated.add(pointer) }
+    if rng.below(3) == 0 and (number_of(pointer.from) == 1 or not pointer.is_continuation) {
+      repeated.add(Pointer { ..pointer, from: pointer.to, to: pointer.from })
+    }
+  }
+
+  repeated
 }
 
 // The spots of an entry's father and mother, where its sheet has them.

@@ -14,7 +14,7 @@ pub data Findings {
   subjects: List<Int> = [],
   line_counts: List<(Int, Int)> = [],
   conflicts: List<(Int, Text, List<(Int, Int)>)> = [],  // who, what, and each child and parent
-  refused: Set<Written> = Set(),
+  refused: Set<Written> = Set(),  // each refused link, at each end that writes it
   refused_count: Int = 0,
   missing: List<Written> = [],
   lines: List<(Text, Bool)> = [],  // each line, and whether it's disputed
@@ -152,15 +152,22 @@ fn lines_above(ties: [Tie], below: Line) -> List<Line> {
 }
 
 pub fn expected(invented: Invention) -> Findings {
-  links = invented.pointers.filter(pointer => invented.spots.has(pointer.to))
-  missing = invented.pointers.filter(pointer => not links.has(pointer))
+  missing = invented.pointers.filter(pointer => not invented.spots.has(pointer.to))
+  var links = List<Pointer>()
+  for pointer in invented.pointers {
+    if not missing.has(pointer) and not links.any(link => link.is_same_link(pointer)) {
+      links.push(pointer)
+    }
+  }
+
   kept = invented.kept(links)
   person = invented.people(kept)
   ties = invented.ties(kept)
   everyone = invented.spots.filter(spot => person[spot] == spot)
   subjects = everyone.filter(who => not ties.any(tie => tie.parent == who))
   lines = subjects.flat_map(who => lines_above(ties, Line { number: 1, people: [who] }))
-  refused = links.filter(pointer => person[pointer.from] != person[pointer.to])
+  refused = links.filter(link => person[link.from] != person[link.to])
+  marked = invented.pointers.filter(pointer => refused.any(link => link.is_same_link(pointer)))
 
   // With no links, each spot is a person, and so each tie is what one sheet claims.
   claims = invented.ties([])
@@ -189,7 +196,7 @@ pub fn expected(invented: Invention) -> Findings {
       (who, if subjects.has(who) { 1 } else { lines.count(line => line.people[0] == who) })
     }),
     conflicts,
-    refused: Set.of(refused.map(written)),
+    refused: Set.of(marked.map(written)),
     refused_count: refused.size,
     missing: missing.map(written),
     lines: lines.map(line => {

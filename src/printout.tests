@@ -155,27 +155,38 @@ fn Glossary.entries(self, person: Item) -> List<Int> {
 }
 
 // Walks from the person who's named back to that person, without visiting an entry twice. Returns
-// the marked links, which have to be just those whose ends are listed as different people.
+// the marked pointers, which have to be just those whose ends are listed as different people.
 fn Glossary.read_loop(self, story: Item, person_of: Map<Int, Int>) -> List<Pointer> {
   start = @spots[story.head.strip_suffix(" would be their own ancestor:") else panic("not a loop")]
   expect @statements.has(story.details[0])
 
-  var at = start, visited = Set<Int>(), marked = List<Pointer>()
-  for row in story.details {
+  var at = start, visited = Set<Int>(), marked = List<Pointer>(), rest = story.details[..]
+  while rest.first() is some(row) {
     expect visited.add(at)
     if @statements.get(row) is some((child, parent)) {
       expect child == at
       at = parent
+      rest = rest[1..]
       continue
     }
 
-    pointer = @pointers[row.trim_suffix("  <- refused")]
-    expect pointer.from == at or pointer.to == at
-    at = if pointer.from == at { pointer.to } else { pointer.from }
-    expect row.ends_with("  <- refused") == (person_of[pointer.from] != person_of[pointer.to])
-    if row.ends_with("  <- refused") { marked.push(pointer) }
+    link = @pointers[row.trim_suffix("  <- refused")]
+    expect link.from == at or link.to == at
+    at = if link.from == at { link.to } else { link.from }
+    is_refused = person_of[link.from] != person_of[link.to]
+    for quotation in @quotations(link) {
+      expect rest.first() == if is_refused { "{quotation}  <- refused" } else { quotation }
+      if is_refused { marked.push(@pointers[quotation]) }
+      rest = rest[1..]
+    }
   }
 
   expect at == start and not marked.is_empty()
   marked
+}
+
+// A link has a row for each entry that writes it, in order of sheet and number.
+fn Glossary.quotations(self, link: Pointer) -> List<Text> {
+  rows = @pointers.keys().filter(row => @pointers[row].is_same_link(link))
+  rows.sorted_by(row => @places[@pointers[row].from])
 }
