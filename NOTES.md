@@ -3,10 +3,7 @@
 ## Open questions about the spec
 The spec is silent on each of these. The program does what follows the question until the owner says otherwise.
 
-- **Should one mistake that's written at both ends count as one link?** It counts as two, so neither is on every loop, and every link on the shortest loops is left out. In a closely linked family of 6,000 sheets, one wrong cross-reference costs 1 link if it's written once, and 16,766 if it's written at both ends. Two separate mistakes cost 17,759. Counting it once would cure the first case, but a link that's written twice would no longer outlast one that's written once.
 - **Should a name that looks like a slip be rejected?** A name is any text without a `|`. So `4. Per continued on sheet 2` is just a name, and sheet 2 gets a subject of its own. A carriage return without a line feed doesn't end a line, so the entries after it become part of a name. Both runs can exit with 0. Either could be a bad file instead.
-- **Should every sheet that's given twice be named in one run?** Only the first is, and only once no file is bad. They could all be named along with the bad files.
-- **Do charts with thousands of mistakes, or a loop through thousands of sheets, have to be quick?** They can take most of a minute at the sizes in README.md, and longer above them. Only charts with few mistakes, and up to 90 generations, are held to a few seconds.
 
 ## Rules that must always hold
 1. A person's father has twice their number, and their mother the next number, on every sheet.
@@ -17,6 +14,7 @@ The spec is silent on each of these. The program does what follows the question 
 6. No conflicting parent claim is hidden, and none is made up.
 7. No sheet is used unless the old reader and the new one read it the same way.
 8. A link between two entries that exist is reported as refused exactly when its ends are different people in the printed family.
+9. Repeating a reference, or writing the same kind back from its other end, never changes who is one person, who is whose parent, or which links are refused.
 
 ## Other rules that a user would notice
 - When several links close a loop together, those that are equally to blame are all left out, even though some may be right. Choosing the first or the last would depend on the sheets' numbers. Continuations are settled first, and then cross-references. Among entries that loops tie together, the links that are on every loop are left out. If there are none, those on the loops of fewest links are, and the rest are looked at again. So several mistakes in one closely linked family can cost many good links.
@@ -28,8 +26,10 @@ The spec is silent on each of these. The program does what follows the question 
 - A sheet has the format that README.md defines.
 - People are listed in the order of their first entries, by sheet and number, under that entry's spelling. So renumbering can change the order, the spelling shown first and which loop explains a refusal.
 - A refused or missing link doesn't stop the run. Its two ends stay apart, so a sheet that it cuts off appears with a subject of its own.
-- A reference to its own entry changes nothing. One that repeats another counts as a second link, so in a loop a link that is written twice can outlast one that is written once.
+- A reference to its own entry changes nothing.
+- A reference to a missing entry is listed and counted each time that it's written.
 - Someone who's a father on one line and a mother on another is a conflict too.
 - `?` is a name like any other, so an unknown father conflicts with a named one until a reference joins them.
-- Every bad file is named, each with one mistake, before the command stops.
+- Every bad file is named, each with one mistake, before the command stops. If none is bad, the first sheet that's given twice is named, and no other.
+- Charts with thousands of mistakes, or a loop through thousands of sheets, needn't be quick.
 - Control characters in a name are printed as U+FFFD.

@@ -21,7 +21,9 @@ The first run joins an invented family in which cousins married, and prints [exa
 
 `[1:8]` is no. 8 on sheet 1. A line runs from an ancestor down to a subject, who is anyone that's nobody's parent. It begins with the number that the ancestor would have if the sheets were one, and ends with `(disputed)` if it rests on a conflicting claim.
 
-Each refused link is marked `<- refused` in a loop that it would close. A link whose two ends are one person is never refused, so a loop's other links may have no mark.
+References of one kind between the same two entries are one link, whichever end they're written at, and however often. A continuation and a cross-reference between them are two links.
+
+Each refused link is counted once, and is marked `<- refused` in a loop that it would close. There a link has a row for each entry that writes it, in order of sheet and number. A link whose two ends are one person is never refused, so a loop's other links may have no mark.
 
 | Exit code | Meaning |
 |-|-|

@@ -10,8 +10,9 @@ pub type Role = father | mother
 // A sheet's statement that one slot holds the father or the mother of another.
 pub data Parentage { child: Size, parent: Size, role: Role }
 
-// A reference, with the slot that it's written in and the slot that it names.
-pub data Link { from: Size, to: Size, reference: Reference }
+// All the references of one kind between two slots. `reference` is written in `from`, and names
+// `to`. If `to` writes one back, that's `reply`, and `from` is the earlier slot.
+pub data Link { from: Size, to: Size, reference: Reference, reply: Reference? = none }
 
 // A reference to a sheet or a number that isn't there.
 pub data LooseEnd { from: Size, reference: Reference }
@@ -29,7 +30,7 @@ pub type Chart {
   claim has_each_link_once(@links)
   claim has_every_reference(@slots, @links, @loose_ends)
   claim every end in @loose_ends { is_missing(@slots, end) }
-  claim @links.size + @loose_ends.size == @slots.sum(slot => slot.references.size)
+  claim @loose_ends.size == @slots.sum(slot => missing_count(@slots, slot.references))
 
 pub spec fn has_each_place_once(slots: [Slot]) -> Bool {
   every a in 0..slots.size {
@@ -80,12 +81,18 @@ pub spec fn has_every_parent(slots: [Slot], parentages: [Parentage]) -> Bool {
   }
 }
 
-// The link's reference is written at one end, and names the other.
+// The link's reference is written at one end, and names the other. So is any reply, the other way.
 pub spec fn is_written(slots: [Slot], link: Link) -> Bool {
   link.from < slots.size
     and link.to < slots.size
     and slots[link.from].references.has(link.reference)
     and names(link.reference, slots[link.to].place)
+    and if link.reply is some(reply) {
+      link.from < link.to
+        and slots[link.to].references.has(reply)
+        and names(reply, slots[link.from].place)
+        and (reply is :continued_on(_)) == (link.reference is :continued_on(_))
+    }
 }
 
 // No two links of one kind are between the same two slots.
@@ -107,6 +114,10 @@ pub spec fn is_missing(slots: [Slot], end: LooseEnd) -> Bool {
     and every slot in slots { not names(end.reference, slot.place) }
 }
 
+pub spec fn missing_count(slots: [Slot], references: [Reference]) -> Int {
+  references.count(reference => every slot in slots { not names(reference, slot.place) })
+}
+
 pub spec fn names(reference: Reference, place: Place) -> Bool {
   match reference {
     :continued_on(page) => place.sheet == page and place.number == 1
@@ -122,6 +133,7 @@ pub spec fn has_every_reference(slots: [Slot], links: [Link], loose_ends: [Loose
 
 spec fn is_followed(from: Int, reference: Reference, links: [Link], ends: [LooseEnd]) -> Bool {
   (any link in links { link.from == from and link.reference == reference })
+    or (any link in links { link.to == from and link.reply == reference })
     or (any end in ends { end.from == from and end.reference == reference })
 }
 
@@ -219,26 +231,52 @@ fn parentages_of(slots: [Slot], index: Map<Place, Size>) -> List<Parentage> {
   parentages
 }
 
+// What makes references one link.
+type LinkKey { earlier: Size, later: Size, is_continuation: Bool }
+
+fn Link.key(self) -> LinkKey {
+  LinkKey {
+    earlier: min(@from, @to),
+    later: max(@from, @to),
+    is_continuation: @reference is :continued_on(_),
+  }
+}
+
 fn follow_references(slots: [Slot], index: Map<Place, Size>) -> (List<Link>, List<LooseEnd>) {
   proved require is_index_of(index, slots)
 
   claim every link in result.0 { is_written(slots, link) }
+  claim has_each_link_once(result.0)
   claim has_every_reference(slots, result.0, result.1)
   claim every end in result.1 { is_missing(slots, end) }
-  claim result.0.size + result.1.size == slots.sum(slot => slot.references.size)
+  claim result.1.size == slots.sum(slot => missing_count(slots, slot.references))
 
-  var links = List<Link>(), loose_ends = List<LooseEnd>()
+  var links = Map<LinkKey, Link>(), loose_ends = List<LooseEnd>()
   for from, slot in slots {
     for at, reference in slot.references {
-      invariant links.size + loose_ends.size == slots[..from].sum(done => done.references.size) + at
+      invariant every key, link in links {
+        key == link.key() and is_written(slots, link) and link.from <= from
+      }
+
+      invariant every end in loose_ends { is_missing(slots, end) }
+      invariant has_every_reference(slots[..from], links.values(), loose_ends)
+      invariant every done in slot.references[..at] {
+        is_followed(from, done, links.values(), loose_ends)
+      }
+
+      invariant loose_ends.size
+        == slots[..from].sum(done => missing_count(slots, done.references))
+          + missing_count(slots, slot.references[..at])
 
       if index.get(reference.target()) is some(to) {
-        links.push(Link { from, to, reference })
+        link = Link { from, to, reference }
+        edit first = links.get_or_insert(link.key(), link)
+        if first.from != from { first.reply = reference }
       } else {
         loose_ends.push(LooseEnd { from, reference })
       }
     }
   }
 
-  (links, loose_ends)
+  (links.values(), loose_ends)
 }

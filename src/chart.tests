@@ -24,6 +24,18 @@ test "a continuation leads to no. 1, and a cross-reference to its number" {
   expect found.loose_ends.is_empty()
 }
 
+test "references of one kind between two entries are one link, and the other kind is another" {
+  found = chart_of([
+    "Sheet 1; 1. A | continued on sheet 2 | same as sheet 2 no. 1 | continued on sheet 2",
+    "Sheet 2; 1. A | continued on sheet 1 | continued on sheet 1",
+  ])
+
+  expect found.links == [
+    Link { from: 0, to: 1, reference: :continued_on(2), reply: :continued_on(1) },
+    Link { from: 0, to: 1, reference: :same_as(Place { sheet: 2, number: 1 }) },
+  ]
+}
+
 test "a reference to a missing sheet or number is a loose end" {
   found = chart_of(["Sheet 1; 1. A | continued on sheet 2 | same as sheet 1 no. 2"])
   expect found.links.is_empty()

@@ -45,8 +45,8 @@ fn expect_real_loops(joined: Family) {
   }
 }
 
-// Joins one invented family under three numberings, and returns the findings. The first time,
-// everyone has the same name. Then it's joined with many of its links written again.
+// Joins one invented family under three numberings. The first time, everyone has the same name.
+// Then joins it with many of its links written again, and returns those findings.
 fn check_invention(shape: Shape, seed: u64) -> Findings {
   var rng = random.new(seed)
   var numbers = List.filled_by(14, page => page + 1) + [100, 999_999_999_999_999_999]
@@ -62,7 +62,7 @@ fn check_invention(shape: Shape, seed: u64) -> Findings {
   again = found(repeated, numbers, names, edit rng)
   expect Findings { ..again, refused: expected.refused } == expected
   expect again == model.expected(repeated)
-  expected
+  again
 }
 
 fn with_tool(scene: fn()) { scenarios.run(main.main, autostart: false, scene: scene) }

@@ -40,9 +40,9 @@ test "links that only make a loop together are blamed together" {
   ]) == ["1:2>2:1 2:2>3:1 3:2>1:1"]
 }
 
-test "a link that's written at both ends is blamed at both" {
+test "a link that's written at both ends is blamed once" {
   expect blames(["Sheet 1; 1. A | same as sheet 1 no. 2; 2. B | same as sheet 1 no. 1"])
-    == ["1:1>1:2", "1:2>1:1"]
+    == ["1:1>1:2"]
 }
 
 test "links that lead into a loop are kept" {
@@ -67,11 +67,11 @@ test "a link that's on every loop is blamed alone" {
   ]) == ["2:4>1:1"]
 }
 
-test "of two links that make a loop together, one that's written at both ends is kept" {
+test "of two links that make a loop together, one that's written at both ends isn't spared" {
   expect blames([
     "Sheet 1; 1. A; 2. B | same as sheet 2 no. 1",
     "Sheet 2; 1. B | same as sheet 1 no. 2; 2. C | same as sheet 1 no. 1",
-  ]) == ["2:2>1:1"]
+  ]) == ["1:2>2:1 2:2>1:1"]
 }
 
 test "every link of equally short loops is blamed, and a longer way round is kept" {

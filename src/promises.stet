@@ -72,18 +72,21 @@ pub spec fn shows_loose_ends(text: [u8], joined: Family, labels: [Text]) -> Bool
   }
 }
 
-// A link is marked if its ends are different people.
+// A link has a row for each end that writes it, which is marked if they're different people.
 pub spec fn step(joined: Family, labels: [Text], move: Move) -> [u8] {
   match move {
     :climb(up) => statement(labels, up)
     :cross(at) => {
       link = joined.chart.links.get(at) else return []
       is_joined = joined.person_of.get(link.from) == joined.person_of.get(link.to)
-      "    "
-        + quotation(labels, link.from, link.reference)
-        + if is_joined { "\n" } else { "  <- refused\n" }
+      link_row(labels, link.from, link.reference, is_joined)
+        + if link.reply is some(reply) { link_row(labels, link.to, reply, is_joined) } else { [] }
     }
   }
+}
+
+spec fn link_row(labels: [Text], from: Int, reference: Reference, is_joined: Bool) -> [u8] {
+  "    " + quotation(labels, from, reference) + if is_joined { "\n" } else { "  <- refused\n" }
 }
 
 pub spec fn story(joined: Family, labels: [Text], found: Loop) -> [u8] {

@@ -79,7 +79,8 @@ proof fn link_is_carried(change: Renumbering, before: Chart, after: Chart, link:
   require carries(change, before, after) and before.links.has(link)
 
   claim any other in after.links {
-    other.from == change.slots[link.from] and other.to == change.slots[link.to]
+    (other.from == change.slots[link.from] and other.to == change.slots[link.to])
+      or (other.to == change.slots[link.from] and other.from == change.slots[link.to])
   }
 
   reference = renumbered(change, link.reference)

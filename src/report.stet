@@ -155,7 +155,9 @@ fn Report.step(self, move: Move) -> Text {
     :cross(index) => {
       link = @joined.chart.links[index]
       verdict = if @joined.refused.has(index) { "  <- refused" } else { "" }
-      "    {@labels[link.from]} | {link.reference}{verdict}\n"
+      row = "    {@labels[link.from]} | {link.reference}{verdict}\n"
+      reply = link.reply else return row
+      "{row}    {@labels[link.to]} | {reply}{verdict}\n"
     }
   }
 }

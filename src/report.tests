@@ -80,14 +80,14 @@ test "a refused link is shown in its loop, and a missing sheet is named" {
     """
 }
 
-test "a link that's written twice in one entry is counted twice, or not at all" {
+test "a link that's written twice in one entry is counted once, or not at all" {
   joined = family_of([
     "Sheet 1; 1. A; 2. B | continued on sheet 2 | continued on sheet 2",
     "Sheet 2; 1. B | same as sheet 1 no. 2; 2. C | continued on sheet 1 | continued on sheet 1",
   ])
 
   problems = Report.of(joined).problems() else ""
-  expect problems.starts_with("\nRefused links (2)\n")
+  expect problems.starts_with("\nRefused links (1)\n")
   expect problems.contains("B [1:2] | continued on sheet 2\n")
   expect problems.lines()
     .filter(line => line.ends_with("<- refused"))
