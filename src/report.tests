@@ -129,3 +129,14 @@ test "every claim, every conflict and every missing entry is printed, however ma
 
     """
 }
+
+test "writing a link back adds no loop, where there's a choice of loops to show" {
+  second = "Sheet 2; 1. A | same as sheet 1 no. 1; 3. B | same as sheet 1 no. 1; "
+    + "6. C | same as sheet 1 no. 7 | same as sheet 1 no. 1"
+  loop_counts = ["", " | same as sheet 2 no. 6"].map(reply => {
+    joined = family_of(["Sheet 1; 1. A{reply}; 3. B; 7. C", second])
+    (Report.of(joined).problems() else "").count("would be their own ancestor")
+  })
+
+  expect loop_counts == [2, 2]
+}
