@@ -104,3 +104,19 @@ test "so do ones whose loops need many links" with scenarios {
     expect all.count(report => report.refused_count > 4) > 100
   })
 }
+
+// Few families leave the search a choice of loops, so this tries many, and doesn't run the command.
+test "as many loops are shown, however often and at whichever end the links are written" {
+  set_time_limit(120s)
+  numbers = List.filled_by(14, page => page + 1)
+  shape = each(Shape.crowded, Shape.circling)
+  for seed in 0..2000 {
+    var rng = random.new(u64(seed))
+    invented = invent(shape, edit rng)
+    loop_counts = [invented, invented.with_repeats(edit rng)].map(written => {
+      Family.join(Chart.of(written.sheets(numbers, names, edit rng))).loops.size
+    })
+
+    expect (seed, loop_counts[1]) == (seed, loop_counts[0])
+  }
+}
