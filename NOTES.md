@@ -26,6 +26,7 @@ The spec is silent on each of these. The program does what follows the question 
 - A sheet has the format that README.md defines.
 - People are listed in the order of their first entries, by sheet and number, under that entry's spelling. So renumbering can change the order, the spelling shown first and which loop explains a refusal.
 - A refused or missing link doesn't stop the run. Its two ends stay apart, so a sheet that it cuts off appears with a subject of its own.
+- The end that a link is written at can change which of several equally short loops are shown, and their order, but never how many.
 - A reference to its own entry changes nothing.
 - A reference to a missing entry is listed and counted each time that it's written.
 - Someone who's a father on one line and a mother on another is a conflict too.

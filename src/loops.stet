@@ -52,11 +52,11 @@ pub fn blamed_links(loops: [Loop]) -> Set<Size> {
 }
 
 // A move from one node to another. `suspect` is its link, unless that has already been kept. The
-// length of a loop is its number of suspects. `slot` is `from`, before any tangle renumbers that.
-type Edge { from: Size, to: Size, slot: Size, move: Move, suspect: Size? = none }
+// length of a loop is its number of suspects. `slots` is its ends, before a tangle renumbers them.
+type Edge { from: Size, to: Size, slots: (Size, Size), move: Move, suspect: Size? = none }
 
 fn Edge.of(from: Size, to: Size, move: Move, suspect: Size? = none) -> Edge {
-  Edge { from, to, slot: from, move, suspect }
+  Edge { from, to, slots: (from, to), move, suspect }
 }
 
 fn Edge.crosses_any(self, suspects: Set<Size>) -> Bool {
@@ -67,7 +67,7 @@ fn Edge.crosses_any(self, suspects: Set<Size>) -> Bool {
 fn Loop.along(route: [Edge], take blamed: List<Size>) -> Loop {
   start = route.find_where(edge => edge.move is :climb(_)) else panic("a loop has a climb")
   edges = route[start..] + route[..start]
-  Loop { blamed, moves: edges.map(edge => edge.move), stops: edges.map(edge => edge.slot) }
+  Loop { blamed, moves: edges.map(edge => edge.move), stops: edges.map(edge => edge.slots.0) }
 }
 
 // Returns loops whose blamed links are all that have to go for the rest to make no loop.

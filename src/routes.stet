@@ -2,9 +2,25 @@
 // there's a search from each gate, and not from each link.
 part of loops
 
+// Where loops overlap, how many it takes to explain their links depends on the links' order. That
+// follows the entries that write them, but writing a link back mustn't add a loop. So the number
+// is taken from an order that only the links' ends decide. If it agrees, the written order is kept.
+fn Tangle.shortest_loops(self) -> List<Loop> {
+  as_written = @covering_loops()
+  blamed = blamed_links(as_written)
+
+  // There's no choice if one loop has all the links, or each link is a loop by itself.
+  if as_written.size == 1 or as_written.size == blamed.size { return as_written }
+
+  edges = @edges.filter(edge => edge.suspect is none or edge.crosses_any(blamed))
+  by_ends = tangles(@exits.size, edges.sorted_by(edge => edge.slots))
+    .flat_map(tangle => tangle.covering_loops())
+  if by_ends.size == as_written.size { as_written } else { by_ends }
+}
+
 // Returns loops of the least length, which between them blame each link that's on any such loop.
 // A shortest loop has no detour, so a link that only leads into it is left alone.
-fn Tangle.shortest_loops(self) -> List<Loop> {
+fn Tangle.covering_loops(self) -> List<Loop> {
   var search = graph.Search.new(2 * @exits.size)
   var routes = Routes { route_of: List.filled(@edges.size, none) }
   (least, starts) = @best_starts(edit search)
