@@ -412,3 +412,27 @@ test "a mistake that one entry repeats is one link, in one loop" with scenarios 
 
     """)
 }
+
+// Runs the command on these files, which are named 1.txt and so on.
+fn run_on(texts: [Str]) -> CommandResult {
+  for at, text in texts { write_file("{at + 1}.txt", text) }
+  run_command(List.filled_by(texts.size, at => "{at + 1}.txt").join(" "))
+}
+
+fn bad_file(message: Str) -> CommandResult {
+  CommandResult { exit_code: 2, stderr: "pedigree: {message}\n" }
+}
+
+test "a reference without its | is a bad file, and isn't part of a name" with scenarios {
+  with_tool(() => {
+    expect run_on([
+      "Sheet 1\n1. Anna\n2. Johan continued on sheet 2\n",
+      "Sheet 2\n1. Johan\n2. Per\n",
+    ]) == bad_file("1.txt:3: a reference needs a | before it")
+
+    expect run_on([
+      "Sheet 1\n1. Anna\n2. Johan\n",
+      "# From the other parish\nSheet 2\n\n1. Johan (Same  as\tSheet 1, no. 2) | continued on sheet 2\n",
+    ]) == bad_file("2.txt:4: a reference needs a | before it")
+  })
+}
