@@ -1,10 +1,27 @@
 // Unless a test sets the old reader's answer, it runs the real Python.
 import ./sheet { Entry, Number, Reference }
+import ./slips { slips_in }
 
 const sample =
   "# Ekeby\nSheet 1\n1. Anna\n2. Göran | continued on sheet 2\n5. ? | same as sheet 3 no. 4\n"
 
-fn expect_agreement(text: Str) { expect read_with_old(text) == read_with_new(text) }
+fn mistake_in(text: Str) -> Malformed? {
+  _ = read_with_both(text) catch Malformed(mistake) { return mistake }
+  none
+}
+
+// A text with a slip is a bad file, and may be named for any of its mistakes. The readers have to
+// agree on every other text.
+fn expect_agreement(text: Str) {
+  slips = slips_in(text)
+  if slips.is_empty() {
+    expect read_with_old(text) == read_with_new(text)
+  } else {
+    expect mistake_in(text) is some(mistake)
+      and (slips.has((mistake.line, mistake.problem.message))
+        or read_with_old(text) == :rejected(mistake))
+  }
+}
 
 expect read_with_both(sample) == read_sheet(sample)
 expect read_with_both("Sheet 1\n2. B") fails Malformed { line: 2, problem: :no_child }
@@ -21,7 +38,38 @@ test "what Python writes, both readers read back" (
   }
 
   written = Sheet { number, entries }
-  expect read_with_both(OldReader.write(written)) == written
+  text = OldReader.write(written)
+  expect_agreement(text)
+  if slips_in(text).is_empty() { expect read_with_both(text) == written }
+}
+
+test "no reference is lost by forgetting the | before it" (
+  name: Text,
+  references: List<Reference>,
+) {
+  fields = references.map(reference => "{reference}")
+  for forgotten in 0..fields.size {
+    var row = "2. <{name.replace("|", "/").replace("\n", " ").replace("\r", " ")}>"
+    for at, field in fields {
+      row.add(if at == forgotten { " {field}" } else { " | {field}" })
+    }
+
+    expect mistake_in("Sheet 1\n1. Anna\n{row}\n")?.line == 3
+  }
+}
+
+test "a reference's words are found anywhere in a name, and no other wording is" {
+  gaps = [" ", "\t", "  \t ", "", "\x0c", "\u{a0}", "-"]
+  (first, second) = each(("continued", "on"), ("SAME", "aS"), ("same", "on"), ("ſame", "as"))
+  (before, after) = each(("", ""), ("Per, b. 1790 (", " 2)"), ("Åsa same dis", "s"))
+  for gap in gaps {
+    for other_gap in gaps {
+      name = "{before}{first}{gap}{second}{other_gap}Sheet{after}"
+      expect_agreement("Sheet 1\n1.{name}")
+      expect_agreement("Sheet 1\n1. Anna\n2. {name} | continued on sheet 2\n")
+      expect mistake_in("# 1. {name}\nSheet 1\n1. Anna") is none
+    }
+  }
 }
 
 // Python's own ideas of a digit, a space and a line break are wider than the format's.
