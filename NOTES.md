@@ -1,9 +1,7 @@
 # Notes
 
 ## Open questions about the spec
-The spec is silent on each of these. The program does what follows the question until the owner says otherwise.
-
-- **Should a name that looks like a slip be rejected?** A name is any text without a `|`. So `4. Per continued on sheet 2` is just a name, and sheet 2 gets a subject of its own. A carriage return without a line feed doesn't end a line, so the entries after it become part of a name. Both runs can exit with 0. Either could be a bad file instead.
+None.
 
 ## Rules that must always hold
 1. A person's father has twice their number, and their mother the next number, on every sheet.
@@ -15,6 +13,7 @@ The spec is silent on each of these. The program does what follows the question 
 7. No sheet is used unless the old reader and the new one read it the same way.
 8. A link between two entries that exist is reported as refused exactly when its ends are different people in the printed family.
 9. Repeating a reference, or writing the same kind back from its other end, never changes who is one person, who is whose parent, or which links are refused.
+10. No ancestry is printed from a sheet that has a reference's words in a name.
 
 ## Other rules that a user would notice
 - When several links close a loop together, those that are equally to blame are all left out, even though some may be right. Choosing the first or the last would depend on the sheets' numbers. Continuations are settled first, and then cross-references. Among entries that loops tie together, the links that are on every loop are left out. If there are none, those on the loops of fewest links are, and the rest are looked at again. So several mistakes in one closely linked family can cost many good links.

@@ -2,7 +2,7 @@
 
 Joins the sheets of numbered ancestor charts into one ancestry. It prints the distinct ancestors, every line of descent, conflicting parent claims, and any link that it refused because it would make someone their own ancestor.
 
-It replaces the Python reader in legacy/pedigree_sheet.py. That module still reads every sheet too, in a sandbox, and the two readings have to agree.
+It replaces the Python reader in legacy/pedigree_sheet.py. That module still reads every sheet too, in a sandbox, and the two readings have to agree. It doesn't look for the slips that are listed under "A sheet", and that isn't a disagreement.
 
 ## Running it
 The build needs Python 3.11 and a C compiler. Keep out/pedigree.foreign beside the program.
@@ -45,6 +45,9 @@ Each file is one sheet, in UTF-8. Blank lines, and lines that begin with `#`, ar
 - A person's father has twice their number, and their mother the next. Numbers start at 1, and have up to 18 digits.
 - Entries may be in any order, but a parent's child has to be on the sheet. Write `?` for an unknown name.
 - A name is any text without a `|`, and each `|` begins a reference. `continued on sheet 2` says that this person is no. 1 there.
+
+These slips make a file bad:
+- **A forgotten `|`.** A name can't have `continued on sheet` or `same as sheet` anywhere in it, in any mix of ASCII capitals and small letters, with one or more spaces or tabs between the words. A comment can. No other wording is guessed at, so `2. Johan, see sheet 2` and `2. Johan cont. on sheet 2` are just names.
 
 ## What's proved, and what isn't
 **Proved,** for every run that doesn't panic:

@@ -9,7 +9,8 @@ pub type Reading = accepted(Sheet) | rejected(Malformed) | crashed(Text)
 
 pub data Disagreement { old_reading: Reading, new_reading: Reading }
 
-// Fails with Malformed if both readers find the same mistake on the same line.
+// Fails with Malformed if both readers find the same mistake on the same line, or if the new
+// one finds a slip.
 pub fn read_with_both(text: Str) -> Sheet {
   claim if succeeds { last read_sheet(text) returned ours and ours == result }
   claim if succeeds {
@@ -20,6 +21,7 @@ pub fn read_with_both(text: Str) -> Sheet {
 
   old_reading = read_with_old(text)
   new_reading = read_with_new(text)
+  if new_reading is :rejected(mistake) and mistake.problem.is_slip() { fail mistake }
   if old_reading == new_reading {
     if new_reading is :accepted(agreed) { return agreed }
     if new_reading is :rejected(mistake) { fail mistake }

@@ -2,6 +2,7 @@
 import ./sheet { Entry, Number, Place, Reference, Sheet, child_number, has_each_number_once }
 
 const max_digits = 18
+const space_or_tab = ascii_set(" \t")
 
 pub table Problem | message: Str {
   no_heading      | "expected a heading such as 'Sheet 1'"
@@ -11,7 +12,11 @@ pub table Problem | message: Str {
   bad_reference   | "expected 'continued on sheet N' or 'same as sheet N no. M' after the |"
   repeated_number | "an earlier entry has this number"
   no_child        | "this person's child, who has half the number, isn't on the sheet"
+  forgotten_bar   | "a reference needs a | before it"
 }
+
+// A slip is a mistake that the old reader doesn't look for.
+pub fn Problem.is_slip(self) -> Bool { self is :forgotten_bar }
 
 // Why a text isn't a sheet. Lines count from 1.
 pub data Malformed { line: Int, problem: Problem }
@@ -21,6 +26,9 @@ type Row { line: Int, text: Str }
 
 pub fn read_sheet(text: Str) -> Sheet {
   claim if succeeds { has_each_number_once(result.entries) }
+  claim if succeeds {
+    every entry in result.entries { not has_reference_words(entry.name) }
+  }
 
   rows = rows_of(text)
   heading = rows.first() else fail Malformed { line: 1, problem: :no_heading }
@@ -67,8 +75,10 @@ fn read_heading(text: Str) -> Number? {
 fn read_entry(text: Str) -> Entry {
   (digits, some(rest)) = text.cut('.') else fail Problem.bad_number
   number = read_number(digits) else fail Problem.bad_number
-  (name, fields) = rest.cut('|')
-  if name.trim().is_empty() { fail Problem.no_name }
+  (padded_name, fields) = rest.cut('|')
+  name = padded_name.trim()
+  if name.is_empty() { fail Problem.no_name }
+  if has_reference_words(name) { fail Problem.forgotten_bar }
 
   var references = List<Reference>()
   if fields is some(written) {
@@ -77,7 +87,12 @@ fn read_entry(text: Str) -> Entry {
     }
   }
 
-  Entry { number, name: name.trim(), references }
+  Entry { number, name, references }
+}
+
+fn has_reference_words(name: Str) -> Bool {
+  words = name.split_in(space_or_tab).filter(word => not word.is_empty()).join(" ").lower_ascii()
+  words.contains("continued on sheet") or words.contains("same as sheet")
 }
 
 fn read_reference(text: Str) -> Reference? {

@@ -28,6 +28,9 @@ fn has_reference(name: [u8]) -> Bool {
 fn begins(text: [u8], phrase: [u8]) -> Bool {
   wanted = phrase.first() else return true
   found = text.first() else return false
-  if wanted != ' ' { return found.lower_ascii() == wanted and begins(text[1..], phrase[1..]) }
+  if wanted != ' ' {
+    return found.lower_ascii() == wanted and begins(text[1..], phrase[1..])
+  }
+
   found is ' ' | '\t' and (begins(text[1..], phrase[1..]) or begins(text[1..], phrase))
 }
