@@ -436,3 +436,37 @@ test "a reference without its | is a bad file, and isn't part of a name" with sc
     ]) == bad_file("2.txt:4: a reference needs a | before it")
   })
 }
+
+test "a carriage return in the middle of a line is a bad file, even in a comment" with scenarios {
+  with_tool(() => {
+    message = "a carriage return is in the middle of the line"
+    expect run_on(["Sheet 1\n1. Anna\n# From the baptisms\r2. Johan\n3. Karin\n"])
+      == bad_file("1.txt:3: {message}")
+    expect run_on(["Sheet 1\n1. Anna\r2. Johan\n"]) == bad_file("1.txt:2: {message}")
+    expect run_on(["Sheet 1\r1. Anna\r2. Johan\r"]) == bad_file("1.txt:1: {message}")
+  })
+}
+
+test "one at either end of a line isn't, and nor are a reference's words in a comment"
+    with scenarios {
+  text =
+    "# Not yet continued on sheet 2\r\nSheet 1\r\n1. Anna\r\r\n\r2. Per, same as his father\r\n"
+      + "3. Karin\r"
+  stdout = """
+    The old and new readers agree on 1 sheet.
+
+    Subjects (1)
+      Anna [1:1]
+
+    Distinct ancestors (2)
+      Per, same as his father [1:2]
+      Karin [1:3]
+
+    Lines of descent (2)
+      no. 2: Per, same as his father [1:2] > Anna [1:1]
+      no. 3: Karin [1:3] > Anna [1:1]
+
+    """
+
+  with_tool(() => { expect run_on([text]) == CommandResult { stdout } })
+}
