@@ -72,6 +72,28 @@ test "a reference's words are found anywhere in a name, and no other wording is"
   }
 }
 
+type LineEnd = unix | windows | lone_return | padded_return
+
+test "however its lines end, a sheet is read whole or is a bad file" (rows: List<(LineEnd, Bool)>) {
+  var text = "Sheet 1\n", entries = List<Entry>()
+  for (line_end, is_comment) in rows {
+    if not is_comment {
+      entries.push(Entry { number: entries.size + 1, name: "Per" })
+    }
+
+    text.add(if is_comment { "# Ekeby" } else { "{entries.size}. Per" })
+    text.add(match line_end {
+      :unix => "\n"
+      :windows => "\r\n"
+      :lone_return => "\r"
+      :padded_return => " \r\t"
+    })
+  }
+
+  if mistake_in(text) is none { expect read_with_both(text).entries == entries }
+  expect_agreement(text)
+}
+
 // Python's own ideas of a digit, a space and a line break are wider than the format's.
 const odd_pieces: List<Text> = [
   "",

@@ -26,6 +26,7 @@ type Row { line: Int, text: Str }
 
 pub fn read_sheet(text: Str) -> Sheet {
   claim if succeeds { has_each_number_once(result.entries) }
+  claim if succeeds { every line in text.lines() { not line.trim().has('\r') } }
   claim if succeeds {
     every entry in result.entries { not has_reference_words(entry.name) }
   }

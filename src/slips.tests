@@ -1,12 +1,14 @@
 // A slow model of the slips that the old reader lets through, and that make a file bad.
 
 const forgotten_bar = "a reference needs a | before it"
+const carriage_return = "a carriage return is in the middle of the line"
 
 // Returns the line and the message of each slip in a file.
 pub fn slips_in(text: Str) -> List<(Int, Text)> {
   var slips = List<(Int, Text)>()
   for index, line in text.trim_prefix("\u{feff}").split('\n').list() {
     row = line.trim_chars(ascii_set(" \t\r\x0c"))
+    if row.has('\r') { slips.push((index + 1, carriage_return)) }
     name = row.cut('|').0.cut('.').1 else ""
     if not row.starts_with("#") and has_reference(name) { slips.push((index + 1, forgotten_bar)) }
   }
