@@ -13,7 +13,7 @@ None.
 7. No sheet is used unless the old reader and the new one read it the same way.
 8. A link between two entries that exist is reported as refused exactly when its ends are different people in the printed family.
 9. Repeating a reference, or writing the same kind back from its other end, never changes who is one person, who is whose parent, or which links are refused.
-10. No ancestry is printed from a sheet that has a reference's words in a name.
+10. No ancestry is printed from a sheet that has a reference's words in a name, or a carriage return in the middle of a line.
 
 ## Other rules that a user would notice
 - When several links close a loop together, those that are equally to blame are all left out, even though some may be right. Choosing the first or the last would depend on the sheets' numbers. Continuations are settled first, and then cross-references. Among entries that loops tie together, the links that are on every loop are left out. If there are none, those on the loops of fewest links are, and the rest are looked at again. So several mistakes in one closely linked family can cost many good links.

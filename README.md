@@ -48,6 +48,7 @@ Each file is one sheet, in UTF-8. Blank lines, and lines that begin with `#`, ar
 
 These slips make a file bad:
 - **A forgotten `|`.** A name can't have `continued on sheet` or `same as sheet` anywhere in it, in any mix of ASCII capitals and small letters, with one or more spaces or tabs between the words. A comment can. No other wording is guessed at, so `2. Johan, see sheet 2` and `2. Johan cont. on sheet 2` are just names.
+- **A carriage return in the middle of a line,** even a comment. Only a line feed ends a line. A carriage return in the blank space at either end does no harm, so Windows line endings work.
 
 ## What's proved, and what isn't
 **Proved,** for every run that doesn't panic:

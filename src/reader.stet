@@ -13,10 +13,11 @@ pub table Problem | message: Str {
   repeated_number | "an earlier entry has this number"
   no_child        | "this person's child, who has half the number, isn't on the sheet"
   forgotten_bar   | "a reference needs a | before it"
+  carriage_return | "a carriage return is in the middle of the line"
 }
 
 // A slip is a mistake that the old reader doesn't look for.
-pub fn Problem.is_slip(self) -> Bool { self is :forgotten_bar }
+pub fn Problem.is_slip(self) -> Bool { self is :forgotten_bar | :carriage_return }
 
 // Why a text isn't a sheet. Lines count from 1.
 pub data Malformed { line: Int, problem: Problem }
@@ -26,7 +27,10 @@ type Row { line: Int, text: Str }
 
 pub fn read_sheet(text: Str) -> Sheet {
   claim if succeeds { has_each_number_once(result.entries) }
-  claim if succeeds { every line in text.lines() { not line.trim().has('\r') } }
+  claim if succeeds {
+    every line in text.lines() { not line.trim().has('\r') }
+  }
+
   claim if succeeds {
     every entry in result.entries { not has_reference_words(entry.name) }
   }
@@ -61,6 +65,10 @@ fn rows_of(text: Str) -> List<Row> {
   var rows = List<Row>()
   for index, line in text.lines() {
     trimmed = line.trim()
+    if trimmed.has('\r') {
+      fail Malformed { line: index + 1, problem: :carriage_return }
+    }
+
     if trimmed.is_empty() or trimmed.starts_with("#") { continue }
     rows.push(Row { line: index + 1, text: trimmed })
   }

@@ -1,4 +1,6 @@
+import ./chart { Chart }
 import ./samples { family_of }
+import ./sheet { Entry, Sheet }
 
 fn lines_text(joined: Family) -> Text {
   var out = List<u8>()
@@ -95,7 +97,8 @@ test "a link that's written twice in one entry is counted once, or not at all" {
 }
 
 test "a name can't control the terminal" {
-  expect Report.of(family_of(["Sheet 1; 1. A\x1b[2J\rB"])).labels == ["A\u{fffd}[2J\u{fffd}B [1:1]"]
+  page = Sheet { number: 1, entries: [Entry { number: 1, name: "A\x1b[2J\rB" }] }
+  expect Report.of(Family.join(Chart.of([page]))).labels == ["A\u{fffd}[2J\u{fffd}B [1:1]"]
 }
 
 test "every claim, every conflict and every missing entry is printed, however many there are" {
