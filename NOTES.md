@@ -1,7 +1,7 @@
 # Notes
 
 ## Open questions about the spec
-None.
+- **Does "a repeat adds no loop" cover a link that's written back, where overlapping loops leave a choice of which to show?** It's taken to, so the number of loops is the same whichever end writes a link. That needs a second search where loops overlap, which can double the time of a chart with many mistakes. If it's enough that a repeat gets no loop of its own, `shortest_loops` in src/routes.stet can return its first answer.
 
 ## Rules that must always hold
 1. A person's father has twice their number, and their mother the next number, on every sheet.

@@ -2,7 +2,7 @@
 
 Joins the sheets of numbered ancestor charts into one ancestry. It prints the distinct ancestors, every line of descent, conflicting parent claims, and any link that it refused because it would make someone their own ancestor.
 
-It replaces the Python reader in legacy/pedigree_sheet.py. That module still reads every sheet too, in a sandbox, and the two readings have to agree. It doesn't look for the slips that are listed under "A sheet", and that isn't a disagreement.
+It replaces the Python reader in legacy/pedigree_sheet.py. That module still reads every sheet too, in a sandbox, and the two readings have to agree. The old reader accepts the two slips that are listed under "A sheet". Such a file is bad, and that isn't a disagreement.
 
 ## Running it
 The build needs Python 3.11 and a C compiler. Keep out/pedigree.foreign beside the program.
@@ -52,10 +52,11 @@ These slips make a file bad:
 
 ## What's proved, and what isn't
 **Proved,** for every run that doesn't panic:
-- **The chart.** It has each entry that was read, once, with its name and references, and no others. One entry is another's father exactly when it has twice the number on the same sheet, and the mother when it has the next. A reference is called missing exactly when no entry has the place that it names.
+- **Slips.** A sheet that's used has no carriage return in the middle of a line, and each of its names has been searched for a reference's words. That the search finds them is only tested.
+- **The chart.** It has each entry that was read, once, with its name and references, and no others. One entry is another's father exactly when it has twice the number on the same sheet, and the mother when it has the next. A reference is called missing exactly when no entry has the place that it names. The other references of one kind between two entries are exactly one link.
 - **People.** Two entries are one person exactly when a chain of written references connects them, none of which is refused. A link is refused exactly when its ends are different people. A subject is exactly someone who's nobody's parent.
 - **Conflicts.** Whenever two claims give a person different fathers or different mothers, or make someone both a father and a mother, they're found together. No conflict is found that isn't one, and a tie is disputed exactly when it's in one.
-- **The printed problems.** Those two claims are quoted together, below a row that says who it's about and what's wrong. Each reference to a missing entry is quoted. Each refused link is shown in a loop, where just the refused links are marked. A finished report's exit code is 1 if there's any such problem, and else 0.
+- **The printed problems.** Those two claims are quoted together, below a row that says who it's about and what's wrong. Each reference to a missing entry is quoted. Each refused link is shown in a loop, where each link has a row for each entry that writes it, and just the refused links' rows are marked. A finished report's exit code is 1 if there's any such problem, and else 0.
 - **Lines of descent.** The walk from an ancestor gives each line to a subject once, and nothing else. There are as many as were counted, and each line's number is right. Putting the lines into words is only tested.
 - **Renumbering** never changes which entry is whose parent, or whether there's a refused link. If there's none, it doesn't change who is one person either. If there is, that's only tested.
 
@@ -65,8 +66,8 @@ These slips make a file bad:
 - A sheet is accepted only if both readers return the same one.
 
 **Only tested:**
-- That the search finds every loop, and which of a loop's links it blames. So also that renumbering never changes which links are refused.
-- The rest of the report: the list of people, the printed lines with their counts and `(disputed)` marks, the counts in headings, the name and place that stand for an entry, and that nothing else is printed.
-- Both of those are tested by running the command on over 1,400 invented families, under three numberings each. All that it prints is read back, and compared with a slow model. They have up to 12 sheets of up to 31 entries, with namesakes, long loops, and repeated and missing references.
-- That the two readers and the Python writer follow the format. Also the messages and exit codes for bad files and lost output, and that main.stet hands each step's result to the next, from the files to the exit code.
-- Size. 70,000 entries on 4,681 sheets take about a second, and 6,000 closely linked sheets with a few mistakes take about three. The time grows with the number of mistakes and the length of their loops, times the size of the family. Measured by hand, 2,000 stray references among 70,000 entries take about 45 seconds, and one ring of 20,000 sheets takes 15 to 30. Nothing proves that a run ends, or doesn't panic.
+- That the search finds every loop, and which of a loop's links it blames. So also that renumbering never changes which links are refused, and that repeating a reference or writing it back never changes the people, their parents, the refused links or how many loops are shown.
+- The rest of the report: the list of people, the printed lines with their counts and `(disputed)` marks, the counts in headings, the order of a link's two rows, the name and place that stand for an entry, and that nothing else is printed.
+- Both of those are tested by running the command on over 1,400 invented families, under three numberings each, and once more with many of their links written again. All that it prints is read back, and compared with a slow model. They have up to 12 sheets of up to 31 entries, with namesakes, long loops, and repeated and missing references. The number of loops is compared on 4,000 families, with and without repeats.
+- That the two readers and the Python writer follow the format, and that a file is called bad for a slip only if it has one. Also the messages and exit codes for bad files and lost output, and that main.stet hands each step's result to the next, from the files to the exit code.
+- Size. 70,000 entries on 4,681 sheets take about a second, and 6,000 closely linked sheets with a few mistakes take about four. The time grows with the number of mistakes and the length of their loops, times the size of the family. Measured by hand, 2,000 stray references among 70,000 entries take about 45 seconds, and one ring of 20,000 sheets takes 15 to 30. Nothing proves that a run ends, or doesn't panic.
