@@ -1,7 +1,7 @@
 # Notes
 
 ## Open questions about the spec
-- **Does "a repeat adds no loop" cover a link that's written back, where overlapping loops leave a choice of which to show?** It's taken to, so the number of loops is the same whichever end writes a link. That needs a second search where loops overlap, which can double the time of a chart with many mistakes. If it's enough that a repeat gets no loop of its own, `shortest_loops` in src/routes.stet can return its first answer.
+- **Should suggestions go on above someone who's listed for different names?** They do, since the rule for a match doesn't look at the child's names. If the cause is a spelling, that's what's wanted. If it's a wrong reference, a `?` or a namesake among the strangers' parents is suggested too, so README.md says to settle that list first.
 
 ## Rules that must always hold
 1. A person's father has twice their number, and their mother the next number, on every sheet.
@@ -14,6 +14,9 @@
 8. A link between two entries that exist is reported as refused exactly when its ends are different people in the printed family.
 9. Repeating a reference, or writing the same kind back from its other end, never changes who is one person, who is whose parent, or which links are refused.
 10. No ancestry is printed from a sheet that has a reference's words in a name, or a carriage return in the middle of a line.
+11. Writing all the suggested references gets no link refused, and never brings together two entries whose names don't agree. Proofreading again then suggests nothing.
+12. A suggestion joins nobody until it's written. Without its two sections, the report is exactly as it is without `--proofread`, and so is the exit code.
+13. Renumbering the sheets, or naming the files in another order, never changes who is listed for different names, or who the suggestions would make one person.
 
 ## Other rules that a user would notice
 - When several links close a loop together, those that are equally to blame are all left out, even though some may be right. Choosing the first or the last would depend on the sheets' numbers. Continuations are settled first, and then cross-references. Among entries that loops tie together, the links that are on every loop are left out. If there are none, those on the loops of fewest links are, and the rest are looked at again. So several mistakes in one closely linked family can cost many good links.
@@ -29,7 +32,11 @@
 - A reference to its own entry changes nothing.
 - A reference to a missing entry is listed and counted each time that it's written.
 - Someone who's a father on one line and a mother on another is a conflict too.
-- `?` is a name like any other, so an unknown father conflicts with a named one until a reference joins them.
+- Outside proofreading, `?` is a name like any other, so an unknown father conflicts with a named one until a reference joins them.
+- Proofreading compares names as they're written, and not as they're printed. `?, b. 1750` isn't just `?`, a space before a comma is part of the name, and `Per,` agrees with `Per`.
+- Someone whose own names don't agree can still match another person, whose names agree with all of theirs.
+- A group that's held back as its own ancestor is joined in a later round, if another group on its loop has by then come to have two people who don't fit.
+- Renumbering can change which entry a suggested reference is written at, and which it names.
 - Every bad file is named, each with one mistake, before the command stops. If none is bad, the first sheet that's given twice is named, and no other.
 - Charts with thousands of mistakes, or a loop through thousands of sheets, needn't be quick.
 - Control characters in a name are printed as U+FFFD.
