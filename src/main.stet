@@ -1,4 +1,4 @@
-// pedigree [--no-lines] SHEET...
+// pedigree [--no-lines] [--proofread] SHEET...
 //
 // Reads each sheet with both readers, joins them into one ancestry, and prints it.
 import cli
@@ -15,13 +15,16 @@ import ./showing { shows }
 
 // Joins the sheets of numbered ancestor charts into one ancestry.
 data Options {
-  no_lines: Bool,  // leave out the lines of descent, which can be very many
-  files: Files,    // the sheets, one in each file, in any order
+  no_lines: Bool,   // leave out the lines of descent, which can be very many
+  proofread: Bool,  // list people whose names differ, and suggest references to write
+  files: Files,     // the sheets, one in each file, in any order
 }
 
 type Files = List<cli.File> where it.size > 0
 
-Options is cli.Cli { no_lines as "--no-lines", files as "SHEET" }
+Options is cli.Cli {
+  no_lines as "--no-lines", proofread as "--proofread", files as "SHEET"
+}
 
 table Outcome      | exit_code: u8 {
   clean            | 0
@@ -98,6 +101,7 @@ fn run(options: Options) -> Outcome {
     add("The old and new readers agree on {options.files.size.with_noun("sheet", "sheets")}.\n")
     add(findings.people())
     if problems is some(text) { add(text) }
+    if options.proofread { add(findings.proofreading()) }
     if not options.no_lines { findings.write_lines(add) }
   }) catch e {
     complain("the output is incomplete: {e.unquoted()}")

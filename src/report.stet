@@ -10,6 +10,7 @@ import ./promises {
   is_clean, mix_up, quotation, rivalry, shows_loose_ends, shows_mix_ups, shows_refusals,
   shows_rivals, statement, step, story,
 }
+import ./proofreading { with_different_names }
 import ./showing { join_shows, shows }
 
 pub type Report {
@@ -26,14 +27,20 @@ pub fn Report.of(joined: Family) -> Report {
 
 fn heading(title: Str, count: Int) -> Text { "\n{title} ({count})\n" }
 
+// For each person, a row for each entry but their first.
+fn Report.other_entries(self) -> List<Text> {
+  var rows = List<Text>.filled(@labels.size, "")
+  for slot, person in @joined.person_of {
+    if slot != person { rows[person].add("    also {@labels[slot]}\n") }
+  }
+
+  rows
+}
+
 // The subjects and the distinct ancestors, each with their other entries.
 pub fn Report.people(self) -> Text {
   counts = @descent.line_counts
-  var other_entries = List<Text>.filled(@labels.size, "")
-  for slot, person in @joined.person_of {
-    if slot != person { other_entries[person].add("    also {@labels[slot]}\n") }
-  }
-
+  other_entries = @other_entries()
   var subjects = List<Text>(), ancestors = List<Text>()
   for person in @joined.people() {
     lines = if counts[person] == Nat.from_u64(1) { "" } else { ", on {counts[person]} lines" }
@@ -176,6 +183,17 @@ fn Report.loose_ends(self) -> Text {
   }
 
   text
+}
+
+// What --proofread adds. None of it is a problem, so it has no say in the exit code.
+pub fn Report.proofreading(self) -> Text { @different_names() }
+
+fn Report.different_names(self) -> Text {
+  people = with_different_names(@joined)
+  if people.is_empty() { return "" }
+  other_entries = @other_entries()
+  rows = people.map(person => "  {@labels[person]}\n{other_entries[person]}")
+  heading("People with different names", people.size) + rows.join("")
 }
 
 // Passes the text on a line at a time, since there may be more than would fit in memory.
