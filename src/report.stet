@@ -10,7 +10,7 @@ import ./promises {
   is_clean, mix_up, quotation, rivalry, shows_loose_ends, shows_mix_ups, shows_refusals,
   shows_rivals, statement, step, story,
 }
-import ./proofreading { with_different_names }
+import ./proofreading { suggestions, with_different_names }
 import ./showing { join_shows, shows }
 
 pub type Report {
@@ -186,7 +186,7 @@ fn Report.loose_ends(self) -> Text {
 }
 
 // What --proofread adds. None of it is a problem, so it has no say in the exit code.
-pub fn Report.proofreading(self) -> Text { @different_names() }
+pub fn Report.proofreading(self) -> Text { @different_names() + @references_to_write() }
 
 fn Report.different_names(self) -> Text {
   people = with_different_names(@joined)
@@ -194,6 +194,19 @@ fn Report.different_names(self) -> Text {
   other_entries = @other_entries()
   rows = people.map(person => "  {@labels[person]}\n{other_entries[person]}")
   heading("People with different names", people.size) + rows.join("")
+}
+
+fn Report.references_to_write(self) -> Text {
+  title = "References to write"
+  links = suggestions(@joined)
+    else return heading(title, 0) + "  None is suggested until the refused links are corrected.\n"
+
+  if links.is_empty() { return "" }
+  rows = links.map(link => {
+    "  {@labels[link.from]} | {link.reference}\n    which is {@labels[link.to]}\n"
+  })
+
+  heading(title, links.size) + rows.join("")
 }
 
 // Passes the text on a line at a time, since there may be more than would fit in memory.
