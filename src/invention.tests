@@ -18,15 +18,17 @@ pub fn Pointer.is_same_link(self, other: Pointer) -> Bool {
 }
 
 pub type Shape =
-  | crowded    // up to 4 small sheets, with references that go anywhere
-  | sprawling  // up to 12 large sheets that continue each other, with a few mistakes
-  | circling   // up to 12 tiny sheets, whose references make long loops that cross
+  | crowded      // up to 4 small sheets, with references that go anywhere
+  | sprawling    // up to 12 large sheets that continue each other, with a few mistakes
+  | circling     // up to 12 tiny sheets, whose references make long loops that cross
+  | overlapping  // up to 7 sheets that share people, whose parents no reference joins
 
 pub fn invent(shape: Shape, edit rng: random.Rng) -> Invention {
   var invented = match shape {
     :crowded => crowded(edit rng)
     :sprawling => sprawling(edit rng)
     :circling => circling(edit rng)
+    :overlapping => overlapping(edit rng)
   }
 
   if rng.below(2) == 0 { invented.add_slips(edit rng) }
@@ -83,6 +85,28 @@ fn circling(edit rng: random.Rng) -> Invention {
     for at, page in pages {
       from = pick(invented.spots.filter(spot => page_of(spot) == page), edit rng)
       invented.add(Pointer { from, to: spot_at(pages[(at + 1) % pages.size], 1), is_continuation })
+    }
+  }
+
+  invented
+}
+
+fn overlapping(edit rng: random.Rng) -> Invention {
+  var invented = unlinked(2 + rng.below(6), 15, edit rng)
+  for page in 1..invented.sheet_count {
+    earlier = invented.spots.filter(spot => page_of(spot) < page)
+    if rng.below(3) > 0 {
+      to = pick(earlier.filter(spot => number_of(spot) == 1), edit rng)
+      invented.add(Pointer { from: spot_at(page, 1), to, is_continuation: false })
+    }
+
+    // These seldom make a father a mother, or a loop that's refused, but joining more people may.
+    parents = invented.spots.filter(spot => page_of(spot) == page and number_of(spot) > 1)
+    for _ in 0..rng.below(3) {
+      from = rng.choice(parents) else continue
+      to = rng.choice(earlier.filter(spot => number_of(spot) > 1 and spot % 2 == from % 2))
+        else continue
+      invented.add(Pointer { from, to, is_continuation: false })
     }
   }
 
