@@ -18,8 +18,9 @@ type Group { members: List<Size>, names: Names, all_fit: Bool = true }
 // A person or a group is named by its first slot.
 type Trial {
   joined: read Family,
-  names: List<Names>,           // for each person
+  names: List<Names>,  // for each person
   parents: List<List<Parent>>,  // for each person. One may since have been joined to another.
+  heights: List<Size?>,  // for each person, above their children's, or none if they're on a loop
   people: graph.UnionFind = graph.UnionFind.new(),
   chains: graph.UnionFind = graph.UnionFind.new(),  // each person's group
   groups: Map<Size, Group> = Map(),                 // those of several people, until they're joined
@@ -27,7 +28,8 @@ type Trial {
 
 // Returns, for each slot, the first slot of the person that it would be. `names` has each person's.
 pub fn join_on_trial(joined: Family, take names: List<Names>) -> List<Size> {
-  var trial = Trial { joined, names, parents: parents_who_can_match(joined) }
+  heights = joined.generation.map(height => some(height))
+  var trial = Trial { joined, names, parents: parents_who_can_match(joined), heights }
   var newly_joined = joined.people()
   while not newly_joined.is_empty() { newly_joined = trial.round(newly_joined) }
   joined.person_of.map(person => trial.people.find(person))
@@ -47,11 +49,20 @@ fn parents_who_can_match(joined: Family) -> List<List<Parent>> {
 
 // Returns the people that this round has made.
 fn Trial.round(edit self, newly_joined: [Size]) -> List<Size> {
+  var matched = List<Size>()
   for child in newly_joined {
-    for (a, b) in @matches_above(child) { @connect(a, b) }
+    for (a, b) in @matches_above(child) {
+      if @connect(a, b) { matched.push(a) }
+    }
   }
 
-  ready = @groups_off_loops()
+  grown = Set.of(matched.map(person => @chains.find(person))).keys()
+  ready = if grown.all(group => @is_level(group)) {
+    grown.filter(group => @groups[group].all_fit)
+  } else {
+    @groups_off_loops()
+  }
+
   for group in ready { @join(group) }
   ready
 }
@@ -79,10 +90,10 @@ fn Trial.matches_above(edit self, child: Size) -> List<(Size, Size)> {
   matches
 }
 
-// Puts two people's groups together.
-fn Trial.connect(edit self, a: Size, b: Size) {
+// Puts two people's groups together, and returns false if they already were.
+fn Trial.connect(edit self, a: Size, b: Size) -> Bool {
   (first, second) = (@chains.find(a), @chains.find(b))
-  if not @chains.union(first, second) { return }
+  if not @chains.union(first, second) { return false }
 
   var larger = @take_group(first), smaller = @take_group(second)
   if larger.members.size < smaller.members.size { swap(edit larger, edit smaller) }
@@ -90,6 +101,7 @@ fn Trial.connect(edit self, a: Size, b: Size) {
   larger.all_fit = larger.all_fit and smaller.all_fit and larger.names.fit(smaller.names)
   larger.names = larger.names.together_with(smaller.names)
   @groups[min(first, second)] = larger
+  true
 }
 
 // Someone who matches nobody is a group of one.
@@ -97,9 +109,16 @@ fn Trial.take_group(edit self, first: Size) -> Group {
   @groups.swap_remove(first) else Group { members: [first], names: @names[first] }
 }
 
+// People of one height can be joined without making a loop. None of them was on a loop before, so
+// their group frees no other from one, whether they fit or not. So most rounds need no search.
+fn Trial.is_level(self, first: Size) -> Bool {
+  height = @heights[first] else return false
+  @groups[first].members.all(member => @heights[member] == height)
+}
+
 // Supposes that each group whose people all fit were one person, and returns those that wouldn't
-// be their own ancestors.
-fn Trial.groups_off_loops(self) -> List<Size> {
+// be their own ancestors. It searches the whole family, and works out the heights again.
+fn Trial.groups_off_loops(edit self) -> List<Size> {
   fitting = @groups.filter_map((first, group) => if group.all_fit { first } else { none })
   var supposed = copy @people
   for first in fitting {
@@ -109,8 +128,26 @@ fn Trial.groups_off_loops(self) -> List<Size> {
   node_of = @joined.person_of.map(person => supposed.find(person))
   edges = @joined.chart.parentages.map(up => (Int(node_of[up.parent]), Int(node_of[up.child])))
   children = graph.Graph.from_edges(node_of.size, edges) else panic("each person is a slot")
+  heights = heights_in(children)
+  @heights = node_of.map(node => heights[node])
+  fitting.filter(first => heights[first] is not none)
+}
+
+// Returns each node's longest way down, with a loop as one step, or none for a node that's on one.
+fn heights_in(children: graph.Graph) -> List<Size?> {
   components = children.strongly_connected_components()
-  fitting.filter(first => not children.is_on_cycle(components, first))
+  label = components.labels
+  var heights = List<Size>.filled(components.count, 0)
+  for node in components.order {
+    for child in children.successors(node) {
+      if label[child] == label[node] { continue }
+      heights[label[node]] = max(heights[label[node]], heights[label[child]] + 1)
+    }
+  }
+
+  List.filled_by(label.size, node => {
+    if children.is_on_cycle(components, node) { none } else { heights[label[node]] }
+  })
 }
 
 // Makes a group one person, with all their names and parents.
