@@ -11,7 +11,7 @@ import ./promises { is_clean }
 import ./reader { Malformed }
 import ./report { Report }
 import ./sheet { Sheet, has_each_number_once }
-import ./showing { shows }
+import ./showing { shows, shows_itself }
 
 // Joins the sheets of numbered ancestor charts into one ancestry.
 data Options {
@@ -97,6 +97,7 @@ fn run(options: Options) -> Outcome {
   joined = Family.join(read_chart(options.files))
   findings = Report.of(joined)
   problems = findings.problems()
+  proof shows_itself(problems else "")
   io.with_stdout(add => {
     add("The old and new readers agree on {options.files.size.with_noun("sheet", "sheets")}.\n")
     add(findings.people())

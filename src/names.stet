@@ -16,16 +16,35 @@ pub spec fn agree(a: [u8], b: [u8]) -> Bool {
     or plain(b).starts_with(plain(a) + ",")
 }
 
-// All of someone's names, in a form that takes one comparison however many there are.
-//
-// A name's key is its plain form and a comma, or is empty for `?`. So two names agree exactly when
-// one's key begins with the other's. If they all agree, `stem` is the longest key. If they don't,
-// it's the part before they fork, and only a name that ends by then agrees with them all.
+pub spec fn key(name: [u8]) -> [u8] {
+  if plain(name) == "?" { [] } else { plain(name) + "," }
+}
+
+pub spec fn are_in_line(a: [u8], b: [u8]) -> Bool { a.starts_with(b) or b.starts_with(a) }
+
+// Two names agree exactly when one's key begins with the other's.
+pub proof fn keys_decide(a: [u8], b: [u8]) {
+  about agree(a, b)
+
+  claim agree(a, b) == are_in_line(key(a), key(b))
+}
+
+// All of someone's names, in a form that takes one comparison however many there are. If they all
+// agree, `stem` is the longest key. If they don't, it's the part before their keys fork, and only a
+// name whose key ends by then agrees with them all.
 pub data Names { stem: List<u8>, is_forked: Bool = false }
 
+pub spec fn covers(names: Names, name_key: [u8]) -> Bool {
+  names.stem.starts_with(name_key) or (names.is_forked and name_key.starts_with(names.stem))
+}
+
 pub fn Names.of(name: [u8]) -> Names {
+  claim result.stem == key(name) and not result.is_forked
+
   var stem = List<u8>()
-  for byte in name {
+  for at, byte in name {
+    invariant stem == plain(name[..at])
+
     if byte is not ' ' | '\t' {
       stem.push(byte.lower_ascii())
     } else if stem.last() != ' ' {
@@ -43,9 +62,24 @@ pub fn Names.lead_to(self, others: Names) -> Bool {
 }
 
 // Whether each of these names agrees with each of the others.
-pub fn Names.fit(self, others: Names) -> Bool { @lead_to(others) or others.lead_to(self) }
+pub fn Names.fit(self, others: Names) -> Bool {
+  claim every a: List<u8> {
+    every b: List<u8> {
+      if result and covers(self, a) and covers(others, b) { are_in_line(a, b) }
+    }
+  }
+
+  @lead_to(others) or others.lead_to(self)
+}
 
 pub fn Names.together_with(self, others: Names) -> Names {
+  claim every name_key: List<u8> {
+    if covers(self, name_key) or covers(others, name_key) { covers(result, name_key) }
+  }
+
+  claim result.is_forked == (@is_forked or others.is_forked or not are_in_line(@stem, others.stem))
+  claim result.is_forked or result.stem == @stem or result.stem == others.stem
+
   if @lead_to(others) { return others }
   if others.lead_to(self) { return self }
   Names { stem: @stem.common_prefix(others.stem), is_forked: true }
