@@ -103,7 +103,7 @@ fn unjoined_links(links: [Link], person_of: [Size]) -> Set<Size> {
   unjoined
 }
 
-fn generations(parentages: [Parentage], person_of: [Size]) -> List<Size> {
+pub fn generations(parentages: [Parentage], person_of: [Size]) -> List<Size> {
   claim result.size == person_of.size
   claim every up in parentages { result[person_of[up.parent]] > result[person_of[up.child]] }
   claim every person, height in result { height == 0 or is_a_parent(parentages, person_of, person) }

@@ -3,6 +3,7 @@ import ./chart { Link }
 import ./family { Family }
 import ./names { Names, agree, covers, key }
 import ./trial { join_on_trial }
+import ./vetting { has_everyones_names, is_harmless, vet }
 
 pub spec fn has_different_names(joined: Family, person: Int) -> Bool {
   any a, first in joined.chart.slots {
@@ -16,11 +17,7 @@ pub spec fn has_different_names(joined: Family, person: Int) -> Bool {
 
 // For each person, the names of all their entries.
 fn names_of_people(joined: Family) -> List<Names> {
-  claim result.size == joined.person_of.size
-  claim every slot, person in joined.person_of {
-    covers(result[person], key(joined.chart.slots[slot].name))
-  }
-
+  claim has_everyones_names(result, joined)
   claim every person in joined.person_of {
     result[person].is_forked == has_different_names(joined, person)
   }
@@ -66,11 +63,21 @@ pub fn with_different_names(joined: Family) -> List<Size> {
 // Returns the references to write, in the order of the entries to write them at. There are none to
 // be had while a link is refused, since who is who isn't settled.
 pub fn suggestions(joined: Family) -> List<Link>? {
+  claim (result is none) == not joined.refused.is_empty()
+  claim if result is some(links) { is_harmless(links, joined) }
+
   if not joined.refused.is_empty() { return none }
 
-  target_of = join_on_trial(joined, names_of_people(joined))
-  joined.people().filter(person => target_of[person] != person).map(from => {
+  names = names_of_people(joined)
+  target_of = join_on_trial(joined, names)
+  var links = List<Link>()
+  for from in joined.people() {
     to = target_of[from]
-    Link { from, to, reference: :same_as(joined.chart.slots[to].place) }
-  })
+    if to != from {
+      links.push(Link { from, to, reference: :same_as(joined.chart.slots[to].place) })
+    }
+  }
+
+  vet(links, joined, names)
+  links
 }
