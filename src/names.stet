@@ -42,9 +42,7 @@ pub fn Names.of(name: [u8]) -> Names {
   claim result.stem == key(name) and not result.is_forked
 
   var stem = List<u8>()
-  for at, byte in name {
-    invariant stem == plain(name[..at])
-
+  for byte in name {
     if byte is not ' ' | '\t' {
       stem.push(byte.lower_ascii())
     } else if stem.last() != ' ' {

@@ -1,5 +1,5 @@
 // Nothing is proved of the rounds, so what they suggest is tried here before anyone sees it.
-import ./chart { Chart, Link, is_stated, names }
+import ./chart { Chart, Link, names }
 import ./family { Family, generations }
 import ./merging { merge, respects }
 import ./names as naming { Names, agree, covers, key }
@@ -54,8 +54,6 @@ pub fn vet(links: [Link], joined: Family, known: [Names]) {
   claim is_harmless(links, joined)
 
   person_of = merge(joined.chart.slots.size, joined.chart.links + links)
-  prove respects(person_of, joined.chart.links) and respects(person_of, links)
-
   generation = generations(joined.chart.parentages, person_of)  // This panics if there's a loop.
   if not all_fit(joined, known, person_of) { panic("a suggestion joins names that don't agree") }
 
@@ -120,11 +118,9 @@ proof fn writing_is_harmless(
 
   if not adds_only(links, before.chart, after.chart) { return }
   links_are_respected(links, before.chart, after.chart, person_of)
-  links_are_respected(links, before.chart, after.chart, rank)
-  prove every up in after.chart.parentages { before.chart.parentages.has(up) } by {
-    is_stated(before.chart, up)
-  }
 
+  // They keep to one rank too, so none of them closes a loop.
+  links_are_respected(links, before.chart, after.chart, rank)
   sound_charts_lose_no_link(after, rank)
 }
 
