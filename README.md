@@ -1,6 +1,6 @@
 # Linked Pedigree Chart Reader
 
-Joins the sheets of numbered ancestor charts into one ancestry. It prints the distinct ancestors, every line of descent, conflicting parent claims, and any link that it refused because it would make someone their own ancestor.
+Joins the sheets of numbered ancestor charts into one ancestry. It prints the distinct ancestors, every line of descent, conflicting parent claims, and any link that it refused because it would make someone their own ancestor. With `--proofread`, it also lists the joins that look wrong, and suggests references that look missing.
 
 It replaces the Python reader in legacy/pedigree_sheet.py. That module still reads every sheet too, in a sandbox, and the two readings have to agree. The old reader accepts the two slips that are listed under "A sheet". Such a file is bad, and that isn't a disagreement.
 
@@ -50,6 +50,65 @@ These slips make a file bad:
 - **A forgotten `|`.** A name can't have `continued on sheet` or `same as sheet` anywhere in it, in any mix of ASCII capitals and small letters, with one or more spaces or tabs between the words. A comment can. No other wording is guessed at, so `2. Johan, see sheet 2` and `2. Johan cont. on sheet 2` are just names.
 - **A carriage return in the middle of a line,** even a comment. Only a line feed ends a line. A carriage return in the blank space at either end does no harm, so Windows line endings work.
 
+## Proofreading
+`--proofread` prints two more sections, after the problems and before the lines of descent. An empty one is left out. The rest of the report and the exit code don't change, and no file is written, so a suggestion joins nobody until you write it.
+
+- **People with different names** lists everyone who has two entries whose names don't agree. That's either another spelling or a reference to the wrong entry. Settle these first, since suggestions go on above a wrong reference too.
+- **References to write** would join the people that overlapping charts have twice, through all their generations. If any link is refused, it only says that none is suggested. References to missing entries don't stop it.
+
+Two names **agree** if either is just `?`, or they're equal, or one is the other followed directly by a comma and anything. ASCII case is ignored, and a run of spaces or tabs is one space. So `Per Lind` agrees with `per lind, b. 1750`, which doesn't agree with `Per Lind, b. 1790`. No other spelling is guessed at: `Märta` doesn't agree with `Märtha`, nor `Åsa` with `åsa`. A wrong reference between two namesakes, or to a `?`, isn't listed.
+
+### From start to end
+Two compilers' charts, in [examples/overlap](examples/overlap), share Johan Lind. So far only he has a reference.
+
+    Sheet 1                   Sheet 2
+    1. Anna Lind, b. 1851     1. Johan Lind | same as sheet 1 no. 2
+    2. Johan Lind             2. Per Lind
+    4. Per Lind, b. 1790      3. Märtha Holm
+    5. Märta Holm             4. ?
+    8. Nils Lind              6. Olof Holm
+    10. Olof Holm
+
+1. Copy the sheets, and proofread them.
+
+       cp examples/overlap/*.txt .
+       out/pedigree --proofread --no-lines 1.txt 2.txt
+
+   [The report](examples/overlap.out) gives Johan two fathers and two mothers, so it exits with 1. It ends:
+
+       References to write (2)
+         Per Lind [2:2] | same as sheet 1 no. 4
+           which is Per Lind, b. 1790 [1:4]
+         ? [2:4] | same as sheet 1 no. 8
+           which is Nils Lind [1:8]
+
+2. Check each suggestion, and add the text from its `|` on to the entry in brackets. The mothers' names don't agree, so that conflict is yours to decide. Here they're one woman, and 2.txt gets three references:
+
+       2. Per Lind | same as sheet 1 no. 4
+       3. Märtha Holm | same as sheet 1 no. 5
+       4. ? | same as sheet 1 no. 8
+
+3. Run it again. Your own reference is listed for its spelling, and has led to one more suggestion:
+
+       People with different names (1)
+         Märta Holm [1:5]
+           also Märtha Holm [2:3]
+
+       References to write (1)
+         Olof Holm [2:6] | same as sheet 1 no. 10
+           which is Olof Holm [1:10]
+
+4. Write that one too. The next run suggests nothing, and exits with 0. Märta stays listed while her spellings differ, which isn't a problem.
+
+### How references are suggested
+They're worked out in rounds, on a trial copy of the family:
+1. Two people *fit* if every name of one agrees with every name of the other. They *match* if they fit, they're both fathers or both mothers of one person, and neither is both a father and a mother. Chains of matches make groups.
+2. Each group in which any two people don't fit is held back.
+3. Suppose that each remaining group were one person, all at once. Each group that would then be its own ancestor is held back.
+4. Each of the rest becomes one person, with all their names and parents. The next round looks at everyone afresh, until a round joins nobody.
+
+Wherever several of the report's people have become one, the one with the earliest entry, by sheet and then number, is the target. Each of the others gets one reference, from their first entry to the target's first. They're listed by the entry to write at.
+
 ## What's proved, and what isn't
 **Proved,** for every run that doesn't panic:
 - **Slips.** A sheet that's used has no carriage return in the middle of a line, and each of its names has been searched for a reference's words. That the search finds them is only tested.
@@ -58,16 +117,19 @@ These slips make a file bad:
 - **Conflicts.** Whenever two claims give a person different fathers or different mothers, or make someone both a father and a mother, they're found together. No conflict is found that isn't one, and a tie is disputed exactly when it's in one.
 - **The printed problems.** Those two claims are quoted together, below a row that says who it's about and what's wrong. Each reference to a missing entry is quoted. Each refused link is shown in a loop, where each link has a row for each entry that writes it, and just the refused links' rows are marked. A finished report's exit code is 1 if there's any such problem, and else 0.
 - **Lines of descent.** The walk from an ancestor gives each line to a subject once, and nothing else. There are as many as were counted, and each line's number is right. Putting the lines into words is only tested.
+- **Proofreading.** The people who are found to have different names are exactly those with two entries whose names don't agree. Suggestions are withheld exactly when a link is refused. What's said above of the printed problems and the exit code holds with `--proofread` too.
 - **Renumbering** never changes which entry is whose parent, or whether there's a refused link. If there's none, it doesn't change who is one person either. If there is, that's only tested.
 
-**Checked on every run,** with a proof that the check can't be skipped. The program panics if one of the first two fails.
+**Checked on every run,** with a proof that the check can't be skipped. The program panics if one of the first three fails.
 - Nobody in the joined family is their own ancestor.
 - A link is left out only for a real loop that it's in, which visits no entry twice. It's proved from this that a chart without a loop loses no link, and that each loop has a refused link in it.
+- The suggested references, taken together, make nobody their own ancestor and join no names that don't agree. It's proved from this that writing all of them, or only some, gets no link refused and brings together no two entries whose names don't agree.
 - A sheet is accepted only if both readers return the same one.
 
 **Only tested:**
 - That the search finds every loop, and which of a loop's links it blames. So also that renumbering never changes which links are refused, and that repeating a reference or writing it back never changes the people, their parents, the refused links or how many loops are shown.
 - The rest of the report: the list of people, the printed lines with their counts and `(disputed)` marks, the counts in headings, the order of a link's two rows, the name and place that stand for an entry, and that nothing else is printed.
 - Both of those are tested by running the command on over 1,400 invented families, under three numberings each, and once more with many of their links written again. All that it prints is read back, and compared with a slow model. They have up to 12 sheets of up to 31 entries, with namesakes, long loops, and repeated and missing references. The number of loops is compared on 4,000 families, with and without repeats.
+- That the suggestions are the ones that the rounds give, that proofreading suggests nothing once they're written, and that renumbering changes neither who is listed nor who would be joined. Also the wording, order and counts of the two sections, and that the rest of the report is unchanged. The command is compared with a slow model on over 400 invented families, under two numberings each, and is run again with the suggestions written. The suggestions alone are compared on thousands more.
 - That the two readers and the Python writer follow the format, and that a file is called bad for a slip only if it has one. Also the messages and exit codes for bad files and lost output, and that main.stet hands each step's result to the next, from the files to the exit code.
-- Size. 70,000 entries on 4,681 sheets take about a second, and 6,000 closely linked sheets with a few mistakes take about four. The time grows with the number of mistakes and the length of their loops, times the size of the family. Measured by hand, 2,000 stray references among 70,000 entries take about 45 seconds, and one ring of 20,000 sheets takes 15 to 30. Nothing proves that a run ends, or doesn't panic.
+- Size. 70,000 entries on 4,681 sheets take about a second, and 6,000 closely linked sheets with a few mistakes take about four. The time grows with the number of mistakes and the length of their loops, times the size of the family. Measured by hand, one ring of 20,000 sheets takes 15 to 30 seconds. Proofreading two overlapping charts of 400 sheets takes under a second, with 31 entries or 59 generations to a sheet. A round searches the whole family if it joins people whom the charts put in different generations, so where that happened in every round, 4,000 generations took 2 seconds and 23,600 took 49. Nothing proves that a run ends, or doesn't panic.

@@ -26,6 +26,26 @@ diff "$examples/lind.out" out
 expect_exit 1 "$PROGRAM" "$examples"/lind/*.txt "$examples"/disputed/*.txt
 diff "$examples/disputed.out" out
 
+# README.md's example of proofreading, from start to end.
+cp "$examples"/overlap/*.txt .
+write_at() { sed "s/^$1\\. .*/& | $2/" 2.txt > edited && mv edited 2.txt; }
+
+expect_exit 1 "$PROGRAM" --proofread --no-lines 1.txt 2.txt
+diff "$examples/overlap.out" out
+cmp "$examples/overlap/2.txt" 2.txt
+
+write_at 2 'same as sheet 1 no. 4'
+write_at 4 'same as sheet 1 no. 8'
+write_at 3 'same as sheet 1 no. 5'
+expect_exit 1 "$PROGRAM" --proofread --no-lines 1.txt 2.txt
+expect_text out 'References to write (1)'
+expect_text out 'Olof Holm [2:6] | same as sheet 1 no. 10'
+
+write_at 6 'same as sheet 1 no. 10'
+expect_exit 0 "$PROGRAM" --proofread --no-lines 1.txt 2.txt
+expect_text out 'People with different names (1)'
+if grep 'References to write' out; then exit 1; fi
+
 expect_exit 2 "$PROGRAM" missing
 expect_text err 'no such file or folder'
 
