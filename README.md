@@ -117,7 +117,7 @@ Wherever several of the report's people have become one, the one with the earlie
 - **Conflicts.** Whenever two claims give a person different fathers or different mothers, or make someone both a father and a mother, they're found together. No conflict is found that isn't one, and a tie is disputed exactly when it's in one.
 - **The printed problems.** Those two claims are quoted together, below a row that says who it's about and what's wrong. Each reference to a missing entry is quoted. Each refused link is shown in a loop, where each link has a row for each entry that writes it, and just the refused links' rows are marked. A finished report's exit code is 1 if there's any such problem, and else 0.
 - **Lines of descent.** The walk from an ancestor gives each line to a subject once, and nothing else. There are as many as were counted, and each line's number is right. Putting the lines into words is only tested.
-- **Proofreading.** The people who are found to have different names are exactly those with two entries whose names don't agree. Suggestions are withheld exactly when a link is refused. What's said above of the printed problems and the exit code holds with `--proofread` too.
+- **Proofreading.** The people who are found to have different names are exactly those with two entries whose names don't agree. No suggestion is made while a link is refused. What's said above of the printed problems and the exit code holds with `--proofread` too.
 - **Renumbering** never changes which entry is whose parent, or whether there's a refused link. If there's none, it doesn't change who is one person either. If there is, that's only tested.
 
 **Checked on every run,** with a proof that the check can't be skipped. The program panics if one of the first three fails.
