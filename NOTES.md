@@ -1,7 +1,7 @@
 # Notes
 
 ## Open questions about the spec
-- **Should suggestions go on above someone who's listed for different names?** They do, since the rule for a match doesn't look at the child's names. If the cause is a spelling, that's what's wanted. If it's a wrong reference, a `?` or a namesake among the strangers' parents is suggested too, so README.md says to settle that list first.
+- **What should happen when copies have different references?** Copies are defined by their people alone, and the one that's named first is to be used. But then another copy's reference would be lost without a word, and the order of the files would decide who is related, against rules 2 and 4. So where a reference that only some copies have could matter, the run still stops with exit code 2, and names it. README.md says when. The other way would be to use every copy's references, but then a wrong one that was corrected in one folder would come back from another.
 
 ## Rules that must always hold
 1. A person's father has twice their number, and their mother the next number, on every sheet.
@@ -17,6 +17,8 @@
 11. Writing all the suggested references gets no link refused, and never brings together two entries whose names don't agree. Proofreading again then suggests nothing.
 12. A suggestion joins nobody until it's written. Without its two sections, the report is exactly as it is without `--proofread`, and so is the exit code.
 13. Renumbering the sheets, or naming the files in another order, never changes who is listed for different names, or who the suggestions would make one person.
+14. Naming a file a second time changes nothing in a report or its exit code, except the `Skipped` line.
+15. Files that differ in an entry's name, or in which entries they have, are never taken for copies.
 
 ## Other rules that a user would notice
 - When several links close a loop together, those that are equally to blame are all left out, even though some may be right. Choosing the first or the last would depend on the sheets' numbers. Continuations are settled first, and then cross-references. Among entries that loops tie together, the links that are on every loop are left out. If there are none, those on the loops of fewest links are, and the rest are looked at again. So several mistakes in one closely linked family can cost many good links.
@@ -30,13 +32,16 @@
 - A refused or missing link doesn't stop the run. Its two ends stay apart, so a sheet that it cuts off appears with a subject of its own.
 - The end that a link is written at can change which of several equally short loops are shown, and their order, but never how many.
 - A reference to its own entry changes nothing.
-- A reference to a missing entry is listed and counted each time that it's written.
+- A reference to a missing entry is listed and counted each time that it's written, except in a skipped copy.
 - Someone who's a father on one line and a mother on another is a conflict too.
 - Outside proofreading, `?` is a name like any other, so an unknown father conflicts with a named one until a reference joins them.
 - Proofreading compares names as they're written, and not as they're printed. `?, b. 1750` isn't just `?`, a space before a comma is part of the name, and `Per,` agrees with `Per`.
+- Suggestions go on above someone who's listed for different names.
 - Someone whose own names don't agree can still match another person, whose names agree with all of theirs.
 - A group that's held back as its own ancestor is joined in a later round, if another group on its loop has by then come to have two people who don't fit.
 - Renumbering can change which entry a suggested reference is written at, and which it names.
-- Every bad file is named, each with one mistake, before the command stops. If none is bad, the first sheet that's given twice is named, and no other.
+- Every bad file is named, each with one mistake, before the command stops. If none is bad, one sheet is named: of those whose files aren't all copies, the first to be given a second time. Only if there's none is a sheet named for its copies' references.
+- Copies' names are compared as they're read, so the blank space around a name doesn't matter, but case and the spaces inside it do.
+- A skipped copy is still read by both readers, and stops the run if they disagree.
 - Charts with thousands of mistakes, or a loop through thousands of sheets, needn't be quick.
 - Control characters in a name are printed as U+FFFD.
