@@ -2,10 +2,13 @@
 import ./chart { Chart }
 import ./family { Family }
 import ./reader { read_sheet }
+import ./sheet { Sheet }
 
-// Makes a chart from sheets that are written on one line each, with "; " between their entries.
-pub fn chart_of(sheets: [Str]) -> Chart {
-  Chart.of(sheets.map(text => read_sheet(text.replace("; ", "\n"))))
+// Reads sheets that are written on one line each, with "; " between their entries.
+pub fn sheets_of(sheets: [Str]) -> List<Sheet> {
+  sheets.map(text => read_sheet(text.replace("; ", "\n")))
 }
+
+pub fn chart_of(sheets: [Str]) -> Chart { Chart.of(sheets_of(sheets)) }
 
 pub fn family_of(sheets: [Str]) -> Family { Family.join(chart_of(sheets)) }
