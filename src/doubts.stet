@@ -1,0 +1,81 @@
+// Finds a reference that makes it matter which copy of a sheet is used. Copies needn't have the
+// same references, but skipping one mustn't lose a link, or let the order of the files decide
+// anything.
+import ./chart { Chart }
+import ./family { Family }
+import ./sheet { Entry, Number, Place, Reference, Sheet }
+
+// A reference, and where it's written. `file` is a position among all the sheets that were given.
+pub data Mention { file: Size, from: Place, reference: Reference }
+
+// What makes references one link. The entries needn't exist.
+type LinkKey { ends: List<(Number, Number)>, is_continuation: Bool }
+
+fn link_key(from: Place, reference: Reference) -> LinkKey {
+  LinkKey {
+    ends: [from, reference.target()].map(place => (place.sheet, place.number)).sorted(),
+    is_continuation: reference is :continued_on(_),
+  }
+}
+
+// `used` has one copy of each of the given sheets. A link that only some choices of copies have is
+// harmless if the links that they all have join its ends, and none of those is refused. Then every
+// choice has the same people and no loop. With a loop, even such a link could shift the blame.
+pub fn doubtful_reference(given: [Sheet], used: [Sheet]) -> Mention? {
+  if given.size == used.size { return none }
+
+  mentions = mentions_in(given)
+  sure = sure_links(given, mentions)
+  unsure = mentions.filter(mention => not sure.has(link_key(mention.from, mention.reference)))
+  first_unsure = try unsure.first()
+
+  joined = Family.join(Chart.of(used.map(page => with_only(page, sure))))
+  var person_at = Map<Place, Size>()
+  for at, slot in joined.chart.slots { person_at[slot.place] = joined.person_of[at] }
+  for mention in unsure {
+    if person_at.get(mention.reference.target()) != person_at[mention.from] { return mention }
+  }
+
+  if joined.refused.is_empty() { none } else { first_unsure }
+}
+
+// Leaves out references to their own entries, which change nothing.
+fn mentions_in(given: [Sheet]) -> List<Mention> {
+  var mentions = List<Mention>()
+  for file, page in given {
+    for entry in page.entries {
+      from = Place { sheet: page.number, number: entry.number }
+      for reference in entry.references {
+        if reference.target() != from { mentions.push(Mention { file, from, reference }) }
+      }
+    }
+  }
+
+  mentions
+}
+
+// The links that are there whichever copies are used, since every copy of some sheet writes them.
+fn sure_links(given: [Sheet], mentions: [Mention]) -> Set<LinkKey> {
+  var copy_count = Map<Number, Int>()
+  for page in given { copy_count.increment(page.number) }
+
+  var writers = Map<(Number, LinkKey), Set<Size>>(), sure = Set<LinkKey>()
+  for mention in mentions {
+    link = link_key(mention.from, mention.reference)
+    edit files = writers.get_or_insert((mention.from.sheet, link), Set())
+    files.add(mention.file)
+    if files.size == copy_count[mention.from.sheet] { sure.add(link) }
+  }
+
+  sure
+}
+
+fn with_only(page: Sheet, links: Set<LinkKey>) -> Sheet {
+  entries = page.entries.map(entry => {
+    from = Place { sheet: page.number, number: entry.number }
+    references = entry.references.filter(reference => links.has(link_key(from, reference)))
+    Entry { number: entry.number, name: entry.name, references }
+  })
+
+  Sheet { number: page.number, entries }
+}
