@@ -1,6 +1,5 @@
-// Finds a reference that makes it matter which copy of a sheet is used. Copies needn't have the
-// same references, but skipping one mustn't lose a link, or let the order of the files decide
-// anything.
+// Finds a reference that makes it matter which copy of a sheet is used. Copies may have different
+// references, but skipping one mustn't lose a link, or let the files' order decide who is related.
 import ./chart { Chart }
 import ./family { Family }
 import ./sheet { Entry, Number, Place, Reference, Sheet }
@@ -29,7 +28,11 @@ pub fn doubtful_reference(given: [Sheet], used: [Sheet]) -> Mention? {
   unsure = mentions.filter(mention => not sure.has(link_key(mention.from, mention.reference)))
   first_unsure = try unsure.first()
 
-  joined = Family.join(Chart.of(used.map(page => with_only(page, sure))))
+  shared = Chart.of(used.map(page => with_only(page, sure))) catch _ {
+    panic("only one copy of each sheet is used")
+  }
+
+  joined = Family.join(shared)
   var person_at = Map<Place, Size>()
   for at, slot in joined.chart.slots { person_at[slot.place] = joined.person_of[at] }
   for mention in unsure {

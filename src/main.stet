@@ -6,6 +6,8 @@ import io
 import system
 import ./chart { Chart }
 import ./comparison { Disagreement, read_with_both }
+import ./copies { without_copies }
+import ./doubts { doubtful_reference }
 import ./family { Family }
 import ./promises { is_clean }
 import ./reader { Malformed }
@@ -72,17 +74,32 @@ fn read_sheets(files: [cli.File]) -> List<Sheet> {
   sheets
 }
 
-fn read_chart(files: [cli.File]) -> Chart {
+// Returns the chart, and the number of files that were skipped as copies.
+fn read_chart(files: [cli.File]) -> (Chart, Int) {
   sheets = read_sheets(files)
-  Chart.of(sheets) catch repeated {
-    var names = List<Text>()
-    for at, page in sheets {
-      if page.number == repeated.number { names.push("{files[at]}") }
-    }
-
-    complain("sheet {repeated.number} is given more than once: {names.join(", ")}")
+  used = without_copies(sheets)
+  laid_out = Chart.of(used) catch repeated {
+    complain_of_repeat(repeated.number, files, sheets)
     fail Outcome.bad_file
   }
+
+  if doubtful_reference(sheets, used) is some(doubt) {
+    complain_of_repeat(doubt.from.sheet, files, sheets)
+    written = "no. {doubt.from.number} | {doubt.reference}"
+    complain("{files[doubt.file]} has a reference that another copy lacks: {written}")
+    fail Outcome.bad_file
+  }
+
+  (laid_out, sheets.size - used.size)
+}
+
+fn complain_of_repeat(number: Int, files: [cli.File], sheets: [Sheet]) {
+  var names = List<Text>()
+  for at, page in sheets {
+    if page.number == number { names.push("{files[at]}") }
+  }
+
+  complain("sheet {number} is given more than once: {names.join(", ")}")
 }
 
 fn run(options: Options) -> Outcome {
@@ -94,12 +111,15 @@ fn run(options: Options) -> Outcome {
     last Report.problems(_) returned text and io.printed() is some(out) and shows(out, text else "")
   }
 
-  joined = Family.join(read_chart(options.files))
+  (laid_out, skipped) = read_chart(options.files)
+  sheet_count = options.files.size - skipped
+  joined = Family.join(laid_out)
   findings = Report.of(joined)
   problems = findings.problems()
   proof shows_itself(problems else "")
   io.with_stdout(add => {
-    add("The old and new readers agree on {options.files.size.with_noun("sheet", "sheets")}.\n")
+    add("The old and new readers agree on {sheet_count.with_noun("sheet", "sheets")}.\n")
+    if skipped > 0 { add("Skipped {skipped.with_noun("copy", "copies")}.\n") }
     add(findings.people())
     if problems is some(text) { add(text) }
     if options.proofread { add(findings.proofreading()) }

@@ -62,10 +62,11 @@ test "each bad file is named, and no ancestry is printed" with scenarios {
   })
 }
 
-test "a sheet can't be given twice, and one is needed" with scenarios {
+test "two different files can't be one sheet, and a sheet is needed" with scenarios {
   with_tool(() => {
-    stderr = "pedigree: sheet 1 is given more than once: first, first\n"
-    expect run_command("first second first") == CommandResult { exit_code: 2, stderr }
+    write_file("rival", "Sheet 1\n1. Karin\n")
+    stderr = "pedigree: sheet 1 is given more than once: first, rival\n"
+    expect run_command("first second rival") == CommandResult { exit_code: 2, stderr }
     expect run_command("").exit_code == 2
   })
 }
