@@ -1,0 +1,141 @@
+// Runs the command on two folders' copies of invented families.
+import random
+import server/scenarios { CommandResult, run_command, write_file }
+import ./invention { Invention, Pointer, Shape, invent, page_of }
+import ./main
+import ./model { Findings, written }
+import ./old_reader { OldReader }
+import ./sheet { Sheet }
+
+const numbers: List<Int> = List.filled_by(14, page => page + 1)
+
+fn with_tool(scene: fn()) { scenarios.run(main.main, autostart: false, scene: scene) }
+
+// Writes the sheets in the folder, and returns their paths.
+fn write_folder(folder: Str, sheets: [Sheet]) -> List<Text> {
+  for page in sheets { write_file("{folder}/{page.number}", OldReader.write(page)) }
+  sheets.map(page => "{folder}/{page.number}")
+}
+
+fn run_on(files: [Text]) -> CommandResult { run_command("--proofread {files.join(" ")}") }
+
+// What the ticket asks for: the report on the first copies alone, with one more line.
+fn with_copies_skipped(files: [Text]) -> CommandResult {
+  firsts = files.group_by(file => copy file.cut('/').1 else "").values().map(group => group[0])
+  alone = run_on(firsts)
+  (first_line, some(rest)) = alone.stdout.cut('\n') else panic("there's no report")
+  count = files.size - firsts.size
+  skipped = if count == 1 { "Skipped 1 copy." } else { "Skipped {count} copies." }
+  CommandResult { ..alone, stdout: "{first_line}\n{skipped}\n{rest}" }
+}
+
+test "naming files again only adds the Skipped line" (shape: Shape, seed: u64) with scenarios {
+  with_tool(() => {
+    var rng = random.new(seed)
+    sheets = invent(shape, edit rng).sheets(numbers, ["Per", "?", "Pehr"], edit rng)
+    var files = write_folder("a", sheets)
+    for _ in 0..=rng.below(3) {
+      again = files[rng.below(files.size)]
+      files.insert(rng.below(files.size + 1), again)
+    }
+
+    expect run_on(files) == with_copies_skipped(files)
+  })
+}
+
+// The other folder may repeat links, confirm a continuation, add a reference and lack one.
+fn edited(invented: Invention, edit rng: random.Rng) -> Invention {
+  var other = invented.with_repeats(edit rng)
+  continuations =
+    invented.pointers.filter(pointer => pointer.is_continuation and invented.spots.has(pointer.to))
+  if rng.choice(continuations) is some(link) {
+    other.pointers.push(Pointer { from: link.to, to: link.from, is_continuation: false })
+  }
+
+  if rng.below(4) == 0 {
+    (from, to) = (rng.below(invented.spots.size), rng.below(invented.spots.size))
+    other.pointers.push(Pointer {
+      from: other.spots[from],
+      to: other.spots[to],
+      is_continuation: false,
+    })
+  }
+
+  if rng.below(3) == 0 and not other.pointers.is_empty() {
+    _ = other.pointers.remove(rng.below(other.pointers.size))
+  }
+
+  other
+}
+
+// The family for each way of taking each sheet from one folder or the other.
+fn every_choice(a: Invention, b: Invention) -> List<Invention> {
+  List.filled_by(1 << a.sheet_count, bits => {
+    from_a = a.pointers.filter(pointer => (bits >> page_of(pointer.from)) % 2 == 0)
+    from_b = b.pointers.filter(pointer => (bits >> page_of(pointer.from)) % 2 == 1)
+    Invention { ..a, pointers: from_a + from_b }
+  })
+}
+
+fn are_one(found: Findings, pointer: Pointer) -> Bool {
+  person = Map.of_pairs(found.people)
+  person.get(pointer.from) == person.get(pointer.to)
+}
+
+type Verdict = same_links | harmless | stops
+
+// A slow model, in the words of README.md.
+fn verdict_on(a: Invention, b: Invention) -> Verdict {
+  choices = every_choice(a, b)
+  all = (a.pointers + b.pointers).filter(pointer => pointer.from != pointer.to)
+  sure = all.filter(link => choices.all(one => one.pointers.any(own => own.is_same_link(link))))
+  if sure == all { return :same_links }
+  shared = model.expected(Invention { ..a, pointers: sure })
+  is_harmless = all.all(link => sure.has(link) or are_one(shared, link))
+  if is_harmless and shared.refused_count == 0 { :harmless } else { :stops }
+}
+
+// Whichever copies are used, the family is the same, and no file's reference goes unnoticed.
+fn expect_no_harm(a: Invention, b: Invention) {
+  first = model.expected(a)
+  for choice in every_choice(a, b) {
+    found = model.expected(choice)
+    expect Findings { ..found, refused: first.refused, missing: first.missing } == first
+    for link in a.pointers + b.pointers {
+      expect are_one(found, link)
+        or found.missing.has(written(link))
+        or choice.pointers.any(own => own.is_same_link(link) and found.refused.has(written(own)))
+    }
+  }
+}
+
+fn check_folders(seed: u64) -> Verdict {
+  var rng = random.new(seed)
+  a = invent(:crowded, edit rng)
+  b = edited(a, edit rng)
+  var files = write_folder("a", a.sheets(numbers, ["Per"], edit rng))
+    + write_folder("b", b.sheets(numbers, ["Per"], edit rng))
+  verdict = verdict_on(a, b)
+  for _ in 0..2 {
+    rng.shuffle(edit files)
+    ran = run_on(files)
+    if verdict is :stops {
+      expect ran.exit_code == 2 and ran.stdout == ""
+      expect ran.stderr.contains("has a reference that another copy lacks")
+    } else {
+      expect ran == with_copies_skipped(files)
+    }
+  }
+
+  if verdict is not :stops { expect_no_harm(a, b) }
+  verdict
+}
+
+test "copies with other references are skipped as the model says, and only if that's harmless"
+    with scenarios {
+  set_time_limit(120s)
+  with_tool(() => {
+    verdicts = List.filled_by(1000, seed => check_folders(u64(seed)))
+    for verdict in Verdict.all { expect verdicts.count(found => found == verdict) > 50 }
+  })
+}
