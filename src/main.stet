@@ -51,8 +51,14 @@ fn read_sheets(files: [cli.File]) -> List<Sheet> {
     every page in result { has_each_number_once(page.entries) }
   }
 
-  var sheets = List<Sheet>(), outcome = Outcome.clean
+  var sheets = List<Sheet>(), read_at = Map<Text, Size>(), outcome = Outcome.clean
   for file in files {
+    // A file that's named again isn't read again, since a pipe would be empty by then.
+    if read_at.get("{file}") is some(at) {
+      sheets.push(sheets[at])
+      continue
+    }
+
     page = read_with_both(io.read_text(file.path())) catch e {
       complain(match e {
         io.Error(error) => error.unquoted()
@@ -67,6 +73,7 @@ fn read_sheets(files: [cli.File]) -> List<Sheet> {
       continue
     }
 
+    read_at["{file}"] = sheets.size
     sheets.push(page)
   }
 

@@ -26,6 +26,10 @@ diff "$examples/lind.out" out
 expect_exit 1 "$PROGRAM" "$examples"/lind/*.txt "$examples"/disputed/*.txt
 diff "$examples/disputed.out" out
 
+# Even a pipe is a copy of itself.
+cat "$examples/lind/2.txt" | expect_exit 0 "$PROGRAM" "$examples/lind/1.txt" /dev/stdin /dev/stdin
+sed '1a Skipped 1 copy.' "$examples/lind.out" | diff - out
+
 # README.md's example of proofreading, from start to end.
 cp "$examples"/overlap/*.txt .
 write_at() { sed "s/^$1\\. .*/& | $2/" 2.txt > edited && mv edited 2.txt; }
