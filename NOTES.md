@@ -43,5 +43,6 @@
 - Every bad file is named, each with one mistake, before the command stops. If none is bad, one sheet is named: of those whose files aren't all copies, the first to be given a second time. Only if there's none is a sheet named for its copies' references.
 - Copies' names are compared as they're read, so the blank space around a name doesn't matter, but case and the spaces inside it do.
 - A skipped copy is still read by both readers, and stops the run if they disagree.
+- The `Skipped` line writes thousands with a comma, as the line above it does.
 - Charts with thousands of mistakes, or a loop through thousands of sheets, needn't be quick.
 - Control characters in a name are printed as U+FFFD.

@@ -13,18 +13,25 @@ from pedigree_sheet import Entry, SameAs, Sheet, write_sheet
 MAX_SLOWDOWN = 25
 
 
-def run(title, sheets, options, exit_code, time_limit):
-    """Each sheet is a dict from an entry's number to its references.
+def write_folder(folder, sheets):
+    os.mkdir(folder)
+    for number, entries in sheets.items():
+        sheet = Sheet(number, tuple(Entry(n, "Per", tuple(links)) for n, links in entries.items()))
+        pathlib.Path(folder, str(number)).write_text(write_sheet(sheet))
+
+
+def run(title, sheets, options, exit_code, time_limit, copies=None):
+    """Each sheet is a dict from an entry's number to its references. Any copies are named last.
 
     Returns the printed lines, and the seconds that the run took.
     """
-    os.mkdir(title)
-    for number, entries in sheets.items():
-        sheet = Sheet(number, tuple(Entry(n, "Per", tuple(links)) for n, links in entries.items()))
-        pathlib.Path(title, str(number)).write_text(write_sheet(sheet))
+    write_folder(title, sheets)
+    command = [os.environ["PROGRAM"], *options, *map(str, sheets)]
+    if copies:
+        write_folder(f"{title}/copies", copies)
+        command += [f"copies/{number}" for number in copies]
 
     start = time.monotonic()
-    command = [os.environ["PROGRAM"], *options, *map(str, sheets)]
     try:
         ran = subprocess.run(command, cwd=title, capture_output=True, encoding="utf-8", timeout=time_limit)
     except subprocess.TimeoutExpired:

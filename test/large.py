@@ -33,11 +33,24 @@ def full_tree():
     assert sorted(numbers) == list(range(2, 65536))
 
 
-def confirmed_tree():
-    """Each sheet says where its no. 1 came from, so only the one mistake is refused."""
+def confirmed_sheets():
+    """Each sheet says where its no. 1 came from."""
     sheets = tree_sheets()
     for at in range(len(sheets) - 1):
         sheets[at + 2][1].append(SameAs(at // 8 + 1, 8 + at % 8))
+    return sheets
+
+
+def copied_tree():
+    """Only the copies have the confirmations, so the family is joined twice."""
+    alone, _ = run("alone", tree_sheets(), [], 0, 300)
+    lines, _ = run("with copies", tree_sheets(), [], 0, 300, copies=confirmed_sheets())
+    assert lines == [alone[0], "Skipped 4,681 copies.", *alone[1:]], lines[:3]
+
+
+def confirmed_tree():
+    """Every continuation is confirmed, so only the one mistake is refused."""
+    sheets = confirmed_sheets()
     sheets[len(sheets)][8].append(ContinuedOn(1))
     lines = join("confirmed", sheets, ["--no-lines"], 1,
                  ["Subjects (1)", "Distinct ancestors (65534)", "Refused links (1)"])
@@ -75,6 +88,7 @@ def ring():
 
 
 full_tree()
+copied_tree()
 confirmed_tree()
 village("continued", ContinuedOn)
 village("cross-referenced", same_as_first)
