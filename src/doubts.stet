@@ -2,7 +2,7 @@
 // references, but skipping one mustn't lose a link, or let the files' order decide who is related.
 import ./chart { Chart }
 import ./family { Family }
-import ./sheet { Entry, Number, Place, Reference, Sheet }
+import ./sheet { Entry, Number, Place, Reference, Sheet, has_each_number_once }
 
 // A reference, and where it's written. `file` is a position among all the sheets that were given.
 pub data Mention { file: Size, from: Place, reference: Reference }
@@ -21,6 +21,8 @@ fn link_key(from: Place, reference: Reference) -> LinkKey {
 // harmless if the links that they all have join its ends, and none of those is refused. Then every
 // choice has the same people and no loop. With a loop, even such a link could shift the blame.
 pub fn doubtful_reference(given: [Sheet], used: [Sheet]) -> Mention? {
+  proved require every page in used { has_each_number_once(page.entries) }
+
   if given.size == used.size { return none }
 
   mentions = mentions_in(given)
