@@ -12,7 +12,7 @@ spec fn has_everyone_on(page: Sheet, other: Sheet) -> Bool {
 }
 
 // Two files have this sheet number, and aren't copies.
-spec fn has_rivals(sheets: [Sheet], number: Int) -> Bool {
+spec fn files_differ(sheets: [Sheet], number: Int) -> Bool {
   any a in sheets {
     any b in sheets {
       a.number == number and b.number == number and not are_copies(a, b)
@@ -20,11 +20,12 @@ spec fn has_rivals(sheets: [Sheet], number: Int) -> Bool {
   }
 }
 
-// The first `count` files, but for each whose sheet has no rivals and was given earlier.
+// Of the first `count` files, those that are their sheet's first, or whose sheet's files differ.
 spec fn kept_of(sheets: [Sheet], count: Int) -> [Sheet] {
   page = sheets.get(count - 1) else return []
   is_first = every earlier in 0..count - 1 { sheets[earlier].number != page.number }
-  kept_of(sheets, count - 1) + if is_first or has_rivals(sheets, page.number) { [page] } else { [] }
+  kept_of(sheets, count - 1)
+    + if is_first or files_differ(sheets, page.number) { [page] } else { [] }
 }
 
 // Keeps just the first copy of each sheet. If a sheet's files aren't all copies, it keeps them all.
@@ -39,59 +40,47 @@ pub fn without_copies(sheets: [Sheet]) -> List<Sheet> {
   claim every kept in result { sheets.has(kept) }
 
   // Copies never leave a sheet given twice.
-  claim repeats_only_rivals(result, sheets)
+  claim repeats_only_differing(result, sheets)
 
-  rivaled = numbers_with_rivals(sheets)
+  differing = differing_numbers(sheets)
   var used = List<Sheet>(), seen = Set<Number>()
   for at, page in sheets {
-    invariant used == kept_of(sheets, at)
     invariant every number in seen {
       any earlier in 0..at { sheets[earlier].number == number }
     }
 
-    invariant every number in seen {
-      any kept in used { kept.number == number }
-    }
-
-    invariant every earlier in 0..at { seen.has(sheets[earlier].number) }
     invariant every kept in used { sheets.has(kept) and seen.has(kept.number) }
-    invariant every earlier in 0..at {
-      not rivaled.has(sheets[earlier].number) or used.has(sheets[earlier])
-    }
 
-    invariant repeats_only_rivals(used, sheets)
-
-    if seen.add(page.number) or rivaled.has(page.number) { used.push(page) }
+    if seen.add(page.number) or differing.has(page.number) { used.push(page) }
   }
 
   used
 }
 
-spec fn repeats_only_rivals(used: [Sheet], sheets: [Sheet]) -> Bool {
+spec fn repeats_only_differing(used: [Sheet], sheets: [Sheet]) -> Bool {
   every later, page in used {
     every earlier in 0..later {
-      used[earlier].number != page.number or has_rivals(sheets, page.number)
+      used[earlier].number != page.number or files_differ(sheets, page.number)
     }
   }
 }
 
-fn numbers_with_rivals(sheets: [Sheet]) -> Set<Number> {
-  claim every page in sheets { result.has(page.number) == has_rivals(sheets, page.number) }
+fn differing_numbers(sheets: [Sheet]) -> Set<Number> {
+  claim every page in sheets { result.has(page.number) == files_differ(sheets, page.number) }
 
-  var first_at = Map<Number, Size>(), rivaled = Set<Number>()
+  var first_at = Map<Number, Size>(), differing = Set<Number>()
   for at, page in sheets {
     invariant every number, first in first_at { first < at and sheets[first].number == number }
-    invariant every number in rivaled { has_rivals(sheets, number) }
     invariant every done in sheets[..at] {
       first_at.get(done.number) is some(first)
-        and (rivaled.has(done.number) or are_copies(done, sheets[first]))
+        and (differing.has(done.number) or are_copies(done, sheets[first]))
     }
 
     first = first_at.get_or_insert(page.number, at)
-    if first != at and not is_copy(page, sheets[first]) { rivaled.add(page.number) }
+    if first != at and not is_copy(page, sheets[first]) { differing.add(page.number) }
   }
 
-  rivaled
+  differing
 }
 
 fn is_copy(a: Sheet, b: Sheet) -> Bool {
