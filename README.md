@@ -29,7 +29,7 @@ Each refused link is counted once, and is marked `<- refused` in a loop that it 
 |-|-|
 | 0 | The sheets were joined, with no problems. |
 | 1 | They were joined, and the report has conflicts, refused links or references to missing entries. |
-| 2 | The command line or a file is bad, a sheet is given twice, or the output couldn't be written. |
+| 2 | The command line or a file is bad, a sheet's files [differ](#copies), or the output couldn't be written. |
 | 3 | The old and new readers disagree about a sheet. |
 
 ## A sheet
@@ -50,8 +50,23 @@ These slips make a file bad:
 - **A forgotten `|`.** A name can't have `continued on sheet` or `same as sheet` anywhere in it, in any mix of ASCII capitals and small letters, with one or more spaces or tabs between the words. A comment can. No other wording is guessed at, so `2. Johan, see sheet 2` and `2. Johan cont. on sheet 2` are just names.
 - **A carriage return in the middle of a line,** even a comment. Only a line feed ends a line. A carriage return in the blank space at either end does no harm, so Windows line endings work.
 
+## Copies
+Related families' folders may have some of the same sheets, and you can give them all. Two files are **copies** if they have the same sheet number and the same entry numbers, each with exactly the same name. The order of the entries, comments, blank lines and line endings don't matter, and a file that's named twice is a copy of itself. The copy that's named first is used. The others are counted, and have no say in the exit code:
+
+    The old and new readers agree on 3 sheets.
+    Skipped 2 copies.
+
+A bad file stops the run even if another file has its sheet. So do files that have one sheet number and aren't all copies, and then every file with that number is listed.
+
+**Copies with different references** stop the run too, if skipping one could lose a link or let the order of the files decide who is related. Make the copies agree, or leave one out.
+
+    pedigree: sheet 2 is given more than once: lind/2.txt, ek/2.txt
+    pedigree: ek/2.txt has a reference that another copy lacks: no. 3 | continued on sheet 5
+
+A link is *sure* if every file of some sheet writes it, at either end and however often. A reference that isn't sure stops the run, unless it names its own entry, or the sure links alone make its two entries one person and none of them is refused. So each family's copy may point back to the entry that it continues, as long as the charts have no loop.
+
 ## Proofreading
-`--proofread` prints two more sections, after the problems and before the lines of descent. An empty one is left out. The rest of the report and the exit code don't change, and no file is written, so a suggestion joins nobody until you write it.
+`--proofread` prints two more sections, after the problems and before the lines of descent. An empty one is left out. The rest of the report and the exit code don't change, and no file is written, so a suggestion joins nobody until you write it. If its sheet has copies, write it in each.
 
 - **People with different names** lists everyone who has two entries whose names don't agree. That's either another spelling or a reference to the wrong entry. Settle these first, since suggestions go on above a wrong reference too.
 - **References to write** would join the people that overlapping charts have twice, through all their generations. If any link is refused, it only says that none is suggested. References to missing entries don't stop it.
@@ -112,7 +127,8 @@ Wherever several of the report's people have become one, the one with the earlie
 ## What's proved, and what isn't
 **Proved,** for every run that doesn't panic:
 - **Slips.** A sheet that's used has no carriage return in the middle of a line, and each of its names has been searched for a reference's words. That the search finds them is only tested.
-- **The chart.** It has each entry that was read, once, with its name and references, and no others. One entry is another's father exactly when it has twice the number on the same sheet, and the mother when it has the next. A reference is called missing exactly when no entry has the place that it names. The other references of one kind between two entries are exactly one link.
+- **Copies.** A file is skipped exactly when an earlier one has its sheet number, and all the files with that number have the same entry numbers and names. So skipping loses and renames nobody. That it loses no link is only tested, and what follows is about the sheets that are used.
+- **The chart.** It has each of their entries, once, with its name and references, and no others. One entry is another's father exactly when it has twice the number on the same sheet, and the mother when it has the next. A reference is called missing exactly when no entry has the place that it names. The other references of one kind between two entries are exactly one link.
 - **People.** Two entries are one person exactly when a chain of written references connects them, none of which is refused. A link is refused exactly when its ends are different people. A subject is exactly someone who's nobody's parent.
 - **Conflicts.** Whenever two claims give a person different fathers or different mothers, or make someone both a father and a mother, they're found together. No conflict is found that isn't one, and a tie is disputed exactly when it's in one.
 - **The printed problems.** Those two claims are quoted together, below a row that says who it's about and what's wrong. Each reference to a missing entry is quoted. Each refused link is shown in a loop, where each link has a row for each entry that writes it, and just the refused links' rows are marked. A finished report's exit code is 1 if there's any such problem, and else 0.
@@ -131,5 +147,6 @@ Wherever several of the report's people have become one, the one with the earlie
 - The rest of the report: the list of people, the printed lines with their counts and `(disputed)` marks, the counts in headings, the order of a link's two rows, the name and place that stand for an entry, and that nothing else is printed.
 - Both of those are tested by running the command on over 1,400 invented families, under three numberings each, and once more with many of their links written again. All that it prints is read back, and compared with a slow model. They have up to 12 sheets of up to 31 entries, with namesakes, long loops, and repeated and missing references. The number of loops is compared on 4,000 families, with and without repeats.
 - That the suggestions are the ones that the rounds give, that proofreading suggests nothing once they're written, and that renumbering changes neither who is listed nor who would be joined. Also the wording, order and counts of the two sections, and that the rest of the report is unchanged. The command is compared with a slow model on over 400 invented families, under two numberings each, and is run again with the suggestions written. The suggestions alone are compared on thousands more.
-- That the two readers and the Python writer follow the format, and that a file is called bad for a slip only if it has one. Also the messages and exit codes for bad files and lost output, and that main.stet hands each step's result to the next, from the files to the exit code.
-- Size. 70,000 entries on 4,681 sheets take about a second, and 6,000 closely linked sheets with a few mistakes take about four. The time grows with the number of mistakes and the length of their loops, times the size of the family. Measured by hand, one ring of 20,000 sheets takes 15 to 30 seconds. Proofreading two overlapping charts of 400 sheets takes under a second, with 31 entries or 59 generations to a sheet. A round searches the whole family if it joins people whom the charts put in different generations, so where that happened in every round, 4,000 generations took 2 seconds and 23,600 took 49. Nothing proves that a run ends, or doesn't panic.
+- When copies' references stop the run, and that otherwise every choice of copies gives the same family, in which each copy's references are joined or reported. That's compared with a slow model on 1,000 invented pairs of folders, of up to 4 sheets each. Also the counts of sheets and copies, and that naming a file again changes only the `Skipped` line.
+- That the two readers and the Python writer follow the format, and that a file is called bad for a slip only if it has one. Also the messages and exit codes for bad files, files that differ and lost output, and that main.stet hands each step's result to the next, from the files to the exit code.
+- Size. 70,000 entries on 4,681 sheets take about a second, or under two with a copy of each, and 6,000 closely linked sheets with a few mistakes take about four. The time grows with the number of mistakes and the length of their loops, times the size of the family. Measured by hand, one ring of 20,000 sheets takes 15 to 30 seconds. Proofreading two overlapping charts of 400 sheets takes under a second, with 31 entries or 59 generations to a sheet. A round searches the whole family if it joins people whom the charts put in different generations, so where that happened in every round, 4,000 generations took 2 seconds and 23,600 took 49. Nothing proves that a run ends, or doesn't panic.
