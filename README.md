@@ -125,28 +125,30 @@ They're worked out in rounds, on a trial copy of the family:
 Wherever several of the report's people have become one, the one with the earliest entry, by sheet and then number, is the target. Each of the others gets one reference, from their first entry to the target's first. They're listed by the entry to write at.
 
 ## What's proved, and what isn't
-**Proved,** for every run that doesn't panic:
+Each proof is about one step of the program. Reading the right sheet from each file, even one that's named twice, is only tested. So is handing one step's result to the next. Nothing proves that a run ends, or doesn't crash (panic).
+
+**Proved,** for every run that finishes its report:
 - **Slips.** A sheet that's used has no carriage return in the middle of a line, and each of its names has been searched for a reference's words. That the search finds them is only tested.
-- **Copies.** A file is skipped exactly when an earlier one has its sheet number, and all the files with that number have the same entry numbers and names. So skipping loses and renames nobody. That it loses no link is only tested, and what follows is about the sheets that are used.
-- **The chart.** It has each of their entries, once, with its name and references, and no others. One entry is another's father exactly when it has twice the number on the same sheet, and the mother when it has the next. A reference is called missing exactly when no entry has the place that it names. The other references of one kind between two entries are exactly one link.
-- **People.** Two entries are one person exactly when a chain of written references connects them, none of which is refused. A link is refused exactly when its ends are different people. A subject is exactly someone who's nobody's parent.
-- **Conflicts.** Whenever two claims give a person different fathers or different mothers, or make someone both a father and a mother, they're found together. No conflict is found that isn't one, and a tie is disputed exactly when it's in one.
-- **The printed problems.** Those two claims are quoted together, below a row that says who it's about and what's wrong. Each reference to a missing entry is quoted. Each refused link is shown in a loop, where each link has a row for each entry that writes it, and just the refused links' rows are marked. A finished report's exit code is 1 if there's any such problem, and else 0.
-- **Lines of descent.** The walk from an ancestor gives each line to a subject once, and nothing else. There are as many as were counted, and each line's number is right. Putting the lines into words is only tested.
-- **Proofreading.** The people who are found to have different names are exactly those with two entries whose names don't agree. No suggestion is made while a link is refused. What's said above of the printed problems and the exit code holds with `--proofread` too.
-- **Renumbering** never changes which entry is whose parent, or whether there's a refused link. If there's none, it doesn't change who is one person either. If there is, that's only tested.
+- **Copies.** A file is skipped exactly when an earlier one has its sheet number, and all the files with that number have the same entry numbers and names. So skipping loses and renames nobody. That it changes no relationship is only tested. The rules below are about the sheets that are used.
+- **Entries.** Each entry is kept once, with its name and references, and none is made up. One entry is another's father exactly when it has twice the number on the same sheet, and the mother when it has the next. A reference is called missing exactly when no entry has the place that it names. The other references of one kind between two entries are exactly one link.
+- **People.** Two entries are one person exactly when a chain of written references connects them, none of which is refused. A link is refused exactly when its two entries aren't made one person. A subject is exactly someone who's nobody's parent.
+- **Conflicts.** A conflict is found exactly when the sheets give a person different fathers or different mothers, or make someone both a father and a mother. The step from a parent to a child counts as disputed exactly when it's part of a conflict.
+- **The printed problems.** Any two parent claims that conflict are quoted together, below a row that says who it's about and what's wrong. Each reference to a missing entry is quoted. Each refused link is shown in a loop, where each link has a row for each entry that writes it, and just the refused links' rows are marked. The exit code is 1 if there's any such problem, and else 0. That the right name and place are printed for each entry is only tested.
+- **Lines of descent.** For any ancestor, each line down to a subject is found once, and none is made up. Their count and each line's number are right. That they're printed, and for every ancestor, is only tested.
+- **Proofreading.** The people who are found to have different names are exactly those with two entries whose names don't agree. Printing that list is only tested. No suggestion is made while a link is refused. What's said above of the printed problems and the exit code holds with `--proofread` too.
+- **Renumbering** never changes which entry is whose parent, or whether there's a refused link. If there's none, it doesn't change who is one person either. If a link is refused, that part is only tested.
 
 **Checked on every run,** with a proof that the check can't be skipped. The program panics if one of the first three fails.
 - Nobody in the joined family is their own ancestor.
-- A link is left out only for a real loop that it's in, which visits no entry twice. It's proved from this that a chart without a loop loses no link, and that each loop has a refused link in it.
-- The suggested references, taken together, make nobody their own ancestor and join no names that don't agree. It's proved from this that writing all of them, or only some, gets no link refused and brings together no two entries whose names don't agree.
+- A link is left out only for a real loop that it's in, which visits no entry twice. It's proved from this that a chart without a loop loses no link, and that each loop has a refused link in it. A refused link may still be a right one, when the mistake is elsewhere in its loop.
+- With `--proofread`, the suggested references, taken together, make nobody their own ancestor and join no names that don't agree. It's proved from this that writing all of them, or only some, gets no link refused and brings together no two entries whose names don't agree.
 - A sheet is accepted only if both readers return the same one.
 
 **Only tested:**
 - That the search finds every loop, and which of a loop's links it blames. So also that renumbering never changes which links are refused, and that repeating a reference or writing it back never changes the people, their parents, the refused links or how many loops are shown.
-- The rest of the report: the list of people, the printed lines with their counts and `(disputed)` marks, the counts in headings, the order of a link's two rows, the name and place that stand for an entry, and that nothing else is printed.
+- The rest of the report: the list of people, the printed lines with their counts and `(disputed)` marks, the counts in headings, the order of a link's two rows, and that nothing else is printed.
 - Both of those are tested by running the command on over 1,400 invented families, under three numberings each, and once more with many of their links written again. All that it prints is read back, and compared with a slow model. They have up to 12 sheets of up to 31 entries, with namesakes, long loops, and repeated and missing references. The number of loops is compared on 4,000 families, with and without repeats.
 - That the suggestions are the ones that the rounds give, that proofreading suggests nothing once they're written, and that renumbering changes neither who is listed nor who would be joined. Also the wording, order and counts of the two sections, and that the rest of the report is unchanged. The command is compared with a slow model on over 400 invented families, under two numberings each, and is run again with the suggestions written. The suggestions alone are compared on thousands more.
 - When copies' references stop the run, and that otherwise every choice of copies gives the same family, in which each copy's references are joined or reported. That's compared with a slow model on 1,000 invented pairs of folders, of up to 4 sheets each. Also the counts of sheets and copies, and that naming a file again changes only the `Skipped` line.
-- That the two readers and the Python writer follow the format, and that a file is called bad for a slip only if it has one. Also the messages and exit codes for bad files, files that differ and lost output, and that main.stet hands each step's result to the next, from the files to the exit code.
-- Size. 70,000 entries on 4,681 sheets take about a second, or under two with a copy of each, and 6,000 closely linked sheets with a few mistakes take about four. The time grows with the number of mistakes and the length of their loops, times the size of the family. Measured by hand, one ring of 20,000 sheets takes 15 to 30 seconds. Proofreading two overlapping charts of 400 sheets takes under a second, with 31 entries or 59 generations to a sheet. A round searches the whole family if it joins people whom the charts put in different generations, so where that happened in every round, 4,000 generations took 2 seconds and 23,600 took 49. Nothing proves that a run ends, or doesn't panic.
+- That the two readers and the Python writer follow the format, and that a file is called bad for a slip only if it has one. Also the messages and exit codes for bad files, files that differ and lost output.
+- Size. 70,000 entries on 4,681 sheets take about a second, or under two with a copy of each, and 6,000 closely linked sheets with a few mistakes take about four. The time grows with the number of mistakes and the length of their loops, times the size of the family. Measured by hand, one ring of 20,000 sheets takes 15 to 30 seconds. Proofreading two overlapping charts of 400 sheets takes under a second, with 31 entries or 59 generations to a sheet. A round searches the whole family if it joins people whom the charts put in different generations, so where that happened in every round, 4,000 generations took 2 seconds and 23,600 took 49.
