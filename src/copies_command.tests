@@ -1,4 +1,6 @@
 // Runs the command on files that share a sheet number, and compares all that it prints.
+import shlex
+import system
 import server/scenarios { CommandResult, run_command, write_file }
 import ./main
 import ./old_reader { OldReader }
@@ -229,5 +231,47 @@ test "a reference that skipping could lose stops the run, whichever copy is firs
 
     // Files that aren't copies at all come first.
     expect run_command("a b c d") == stopped(["sheet 2 is given more than once: c, d"])
+  })
+}
+
+const annas_sheet = "Sheet 1; 1. Anna; 2. Per"
+
+// The second name of each pair is how a message spells the first.
+fn lookalike_names() -> (Text, Text) {
+  each(
+    (`{"a`, `\x7b"a`),
+    ("dov\u{200f}.txt", `dov\xe2\x80\x8f.txt`),
+    (system.decode_file_name(concat(["M", [0xe4], "rta.txt"])), `M\x{e4}rta.txt`),
+  )
+}
+
+test "a file isn't a copy because its name spells out another's" with scenarios {
+  (odd, spelled) = lookalike_names()
+  stdout = """
+    The old and new readers agree on 2 sheets.
+
+    Subjects (2)
+      Anna [1:1]
+      Bo [2:1]
+
+    Distinct ancestors (2)
+      Per [1:2]
+      Ulf [2:2]
+
+    """
+
+  with_files([(odd, annas_sheet), (spelled, "Sheet 2; 1. Bo; 2. Ulf")], () => {
+    expect run_command(shlex.join(["--no-lines", odd, spelled])) == CommandResult { stdout }
+    expect run_command(shlex.join(["--no-lines", spelled, odd])) == CommandResult { stdout }
+  })
+}
+
+test "such a file stops the run if it's missing or bad" with scenarios {
+  (odd, spelled) = lookalike_names()
+  command = shlex.join([odd, spelled])
+  with_files([(odd, annas_sheet)], () => {
+    expect run_command(command) == stopped(["{spelled}: no such file or folder"])
+    write_file(spelled, "Sheet 2\n")
+    expect run_command(command) == stopped(["{spelled}:1: the sheet has no entries"])
   })
 }

@@ -30,6 +30,13 @@ diff "$examples/disputed.out" out
 cat "$examples/lind/2.txt" | expect_exit 0 "$PROGRAM" "$examples/lind/1.txt" /dev/stdin /dev/stdin
 sed '1a Skipped 1 copy.' "$examples/lind.out" | diff - out
 
+# A name in Latin-1 isn't the one that spells it out, as messages do.
+latin=$(printf 'M\344rta.txt')
+cp "$examples/lind/1.txt" "$latin"
+cp "$examples/lind/2.txt" 'M\x{e4}rta.txt'
+expect_exit 0 "$PROGRAM" "$latin" 'M\x{e4}rta.txt'
+diff "$examples/lind.out" out
+
 # README.md's example of proofreading, from start to end.
 cp "$examples"/overlap/*.txt .
 write_at() { sed "s/^$1\\. .*/& | $2/" 2.txt > edited && mv edited 2.txt; }
