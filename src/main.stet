@@ -41,9 +41,14 @@ fn complain(message: Str) { Log.line("pedigree: {system.unquoted_line(message)}"
 // Goes on after a bad file, so that one run names them all, and then fails with the worst Outcome.
 fn read_sheets(files: [cli.File]) -> List<Sheet> {
   claim if succeeds { result.size == files.size }
+
+  // Each file's sheet is what both readers made of the text at that file's own path.
   claim if succeeds {
-    every page in result {
-      any read_with_both(_) returned agreed { agreed == page }
+    every at, file in files {
+      any io.read_text(path, _) returned text {
+        path == file.path()
+          and any read_with_both(given) returned agreed { given == text and agreed == result[at] }
+      }
     }
   }
 
@@ -52,7 +57,21 @@ fn read_sheets(files: [cli.File]) -> List<Sheet> {
   }
 
   var sheets = List<Sheet>(), read_at = Map<Text, Size>(), outcome = Outcome.clean
-  for file in files {
+  for done, file in files {
+    invariant if outcome is :clean { sheets.size == done }
+    invariant if outcome is :clean {
+      every at in 0..done {
+        any io.read_text(path, _) returned text {
+          path == files[at].path()
+            and any read_with_both(given) returned agreed { given == text and agreed == sheets[at] }
+        }
+      }
+    }
+
+    invariant if outcome is :clean {
+      every name, at in read_at { at < done and "{files[at]}" == name }
+    }
+
     // A file that's named again isn't read again, since a pipe would be empty by then.
     if read_at.get("{file}") is some(at) {
       sheets.push(sheets[at])
