@@ -19,6 +19,7 @@
 13. Renumbering the sheets, or naming the files in another order, never changes who is listed for different names, or who the suggestions would make one person.
 14. Naming a file a second time changes nothing in a report or its exit code, except the `Skipped` line.
 15. Files that differ in an entry's name, or in which entries they have, are never taken for copies.
+16. Two different files are never taken for one because of their names.
 
 ## Other rules that a user would notice
 - When several links close a loop together, those that are equally to blame are all left out, even though some may be right. Choosing the first or the last would depend on the sheets' numbers. Continuations are settled first, and then cross-references. Among entries that loops tie together, the links that are on every loop are left out. If there are none, those on the loops of fewest links are, and the rest are looked at again. So several mistakes in one closely linked family can cost many good links.

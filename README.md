@@ -125,9 +125,10 @@ They're worked out in rounds, on a trial copy of the family:
 Wherever several of the report's people have become one, the one with the earliest entry, by sheet and then number, is the target. Each of the others gets one reference, from their first entry to the target's first. They're listed by the entry to write at.
 
 ## What's proved, and what isn't
-Each proof is about one step of the program. Reading the right sheet from each file, even one that's named twice, is only tested. So is handing one step's result to the next. Nothing proves that a run ends, or doesn't crash (panic).
+Each proof is about one step of the program. Handing one step's result to the next is only tested. Nothing proves that a run ends, or doesn't crash (panic).
 
 **Proved,** for every run that finishes its report:
+- **Files.** Each file's sheet comes from the text that was read at that file's own path, whatever the other files are called. That a file that's named twice is read only once is only tested.
 - **Slips.** A sheet that's used has no carriage return in the middle of a line, and each of its names has been searched for a reference's words. That the search finds them is only tested.
 - **Copies.** A file is skipped exactly when an earlier one has its sheet number, and all the files with that number have the same entry numbers and names. So skipping loses and renames nobody. That it changes no relationship is only tested. The rules below are about the sheets that are used.
 - **Entries.** Each entry is kept once, with its name and references, and none is made up. One entry is another's father exactly when it has twice the number on the same sheet, and the mother when it has the next. A reference is called missing exactly when no entry has the place that it names. The other references of one kind between two entries are exactly one link.

@@ -270,7 +270,9 @@ test "such a file stops the run if it's missing or bad" with scenarios {
   (odd, spelled) = lookalike_names()
   command = shlex.join([odd, spelled])
   with_files([(odd, annas_sheet)], () => {
-    expect run_command(command) == stopped(["{spelled}: no such file or folder"])
+    alone = run_command(shlex.join([spelled]))
+    expect alone.exit_code == 2 and alone.stderr.ends_with(": no such file or folder\n")
+    expect run_command(command) == alone
     write_file(spelled, "Sheet 2\n")
     expect run_command(command) == stopped(["{spelled}:1: the sheet has no entries"])
   })

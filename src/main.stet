@@ -69,11 +69,13 @@ fn read_sheets(files: [cli.File]) -> List<Sheet> {
     }
 
     invariant if outcome is :clean {
-      every name, at in read_at { at < done and "{files[at]}" == name }
+      every known, at in read_at { at < done and files[at].path().encoded() == known }
     }
 
-    // A file that's named again isn't read again, since a pipe would be empty by then.
-    if read_at.get("{file}") is some(at) {
+    // A file that's named again isn't read again, since a pipe would be empty by then. The key is
+    // the exact path, since two names can look the same in a message.
+    key = file.path().encoded()
+    if read_at.get(key) is some(at) {
       sheets.push(sheets[at])
       continue
     }
@@ -92,7 +94,7 @@ fn read_sheets(files: [cli.File]) -> List<Sheet> {
       continue
     }
 
-    read_at["{file}"] = sheets.size
+    read_at[key] = sheets.size
     sheets.push(page)
   }
 
