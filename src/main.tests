@@ -471,3 +471,31 @@ test "one at either end of a line isn't, and nor are a reference's words in a co
 
   with_tool(() => { expect run_on([text]) == CommandResult { stdout } })
 }
+
+test "a date that wraps onto its own line is a bad file, and isn't a parent" with scenarios {
+  with_tool(() => {
+    expect run_on(["Sheet 1\n1. Anna\n2. Per Lind, b.\n3.5.1820\n"])
+      == bad_file("1.txt:4: a digit follows the entry's dot, as in a date")
+  })
+}
+
+test "a digit anywhere else is part of a name, and a form feed at a line's end is blank space"
+    with scenarios {
+  text = "Sheet 1\n1.Anna, b. 3.5.1850 \x0c\r\n\x0c\n# 2.5.1820\n\x0c2. 2nd Earl\n3. 5. 1820\n"
+  stdout = """
+    The old and new readers agree on 1 sheet.
+
+    Subjects (1)
+      Anna, b. 3.5.1850 [1:1]
+
+    Distinct ancestors (2)
+      2nd Earl [1:2]
+      5. 1820 [1:3]
+
+    """
+
+  with_tool(() => {
+    write_file("1.txt", text)
+    expect run_command("--no-lines 1.txt") == CommandResult { stdout }
+  })
+}
