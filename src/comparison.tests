@@ -72,6 +72,16 @@ test "a reference's words are found anywhere in a name, and no other wording is"
   }
 }
 
+test "wherever an entry with a date wraps, nobody is made of the rest" {
+  (day, month) = (each(1..=31), each("5", "05", "12"))
+  words = ["2.", "Per", "Lind,", "b.", "{day}.{month}.1820", "in", "Ekeby"].map(word => copy word)
+  for at in 1..words.size {
+    text = "Sheet 1\n1. Anna\n{words[..at].join(" ")}\n{words[at..].join(" ")}\n"
+    expect mistake_in(text) is not none
+    expect_agreement(text)
+  }
+}
+
 type LineEnd = unix | windows | lone_return | padded_return
 
 test "however its lines end, a sheet is read whole or is a bad file" (rows: List<(LineEnd, Bool)>) {

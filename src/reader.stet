@@ -25,10 +25,21 @@ pub data Malformed { line: Int, problem: Problem }
 // A line that's neither blank nor a comment, without the spaces around it.
 type Row { line: Int, text: Str }
 
+// Digits, a dot and another digit.
+spec fn begins_like_a_date(row: [u8]) -> Bool {
+  any dot in 1..row.size - 1 {
+    row[dot] == '.' and row[dot + 1].is_digit() and every at in 0..dot { row[at].is_digit() }
+  }
+}
+
 pub fn read_sheet(text: Str) -> Sheet {
   claim if succeeds { has_each_number_once(result.entries) }
   claim if succeeds {
     every line in text.lines() { not line.trim().has('\r') }
+  }
+
+  claim if succeeds {
+    every line in text.lines() { not begins_like_a_date(line.trim()) }
   }
 
   claim if succeeds {

@@ -2,6 +2,7 @@
 
 const forgotten_bar = "a reference needs a | before it"
 const carriage_return = "a carriage return is in the middle of the line"
+const digit_after_dot = "a digit follows the entry's dot, as in a date"
 
 // Returns the line and the message of each slip in a file.
 pub fn slips_in(text: Str) -> List<(Int, Text)> {
@@ -11,6 +12,10 @@ pub fn slips_in(text: Str) -> List<(Int, Text)> {
     if row.has('\r') { slips.push((index + 1, carriage_return)) }
     name = row.cut('|').0.cut('.').1 else ""
     if not row.starts_with("#") and has_reference(name) { slips.push((index + 1, forgotten_bar)) }
+    after_number = row.bytes[row.bytes.skip(0, ascii_set("0123456789"))..]
+    if after_number.size < row.size and after_number is ['.', '0'..='9', ..] {
+      slips.push((index + 1, digit_after_dot))
+    }
   }
 
   slips
