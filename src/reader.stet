@@ -14,10 +14,13 @@ pub table Problem | message: Str {
   no_child        | "this person's child, who has half the number, isn't on the sheet"
   forgotten_bar   | "a reference needs a | before it"
   carriage_return | "a carriage return is in the middle of the line"
+  digit_after_dot | "a digit follows the entry's dot, as in a date"
 }
 
 // A slip is a mistake that the old reader doesn't look for.
-pub fn Problem.is_slip(self) -> Bool { self is :forgotten_bar | :carriage_return }
+pub fn Problem.is_slip(self) -> Bool {
+  self is :forgotten_bar | :carriage_return | :digit_after_dot
+}
 
 // Why a text isn't a sheet. Lines count from 1.
 pub data Malformed { line: Int, problem: Problem }
@@ -52,7 +55,8 @@ pub fn read_sheet(text: Str) -> Sheet {
   if rows.size == 1 { fail heading.malformed(:no_entries) }
 
   var entries = List<Entry>(), line_of = Map<Number, Int>()
-  for row in rows[1..] {
+  for at, row in rows[1..] {
+    invariant every done in 0..=at { not begins_like_a_date(rows[done].text) }
     invariant every entry in entries { line_of.has(entry.number) }
 
     entry = read_entry(row.text) catch problem { fail row.malformed(problem) }
@@ -73,6 +77,14 @@ pub fn read_sheet(text: Str) -> Sheet {
 fn Row.malformed(self, problem: Problem) -> Malformed { Malformed { line: @line, problem } }
 
 fn rows_of(text: Str) -> List<Row> {
+  claim if succeeds {
+    every line in text.lines() {
+      line.trim().is_empty()
+        or line.trim().starts_with("#")
+        or any row in result { row.text == line.trim() }
+    }
+  }
+
   var rows = List<Row>()
   for index, line in text.lines() {
     trimmed = line.trim()
@@ -88,13 +100,18 @@ fn rows_of(text: Str) -> List<Row> {
 }
 
 fn read_heading(text: Str) -> Number? {
+  claim result is none or not begins_like_a_date(text)
+
   ["Sheet", digits] = text.words().list() else return none
   read_number(digits)
 }
 
 fn read_entry(text: Str) -> Entry {
+  claim if succeeds { not begins_like_a_date(text) }
+
   (digits, some(rest)) = text.cut('.') else fail Problem.bad_number
   number = read_number(digits) else fail Problem.bad_number
+  if rest.get(0) is some(next) and next.is_digit() { fail Problem.digit_after_dot }
   (padded_name, fields) = rest.cut('|')
   name = padded_name.trim()
   if name.is_empty() { fail Problem.no_name }
