@@ -499,3 +499,12 @@ test "a digit anywhere else is part of a name, and a form feed at a line's end i
     expect run_command("--no-lines 1.txt") == CommandResult { stdout }
   })
 }
+
+test "an entry after a page break or a line separator is a bad file, and isn't lost"
+    with scenarios {
+  with_tool(() => {
+    message = "the line has a hidden line or page break"
+    expect run_on(["Sheet 1\n1. Anna\n# page 2\x0c2. Per\n"]) == bad_file("1.txt:3: {message}")
+    expect run_on(["Sheet 1\n1. Anna\u{2028}2. Per\n"]) == bad_file("1.txt:2: {message}")
+  })
+}
