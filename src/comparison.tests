@@ -82,7 +82,19 @@ test "wherever an entry with a date wraps, nobody is made of the rest" {
   }
 }
 
-type LineEnd = unix | windows | lone_return | padded_return
+// Each way that Unicode has to end a line.
+table LineEnd   | text: Str {
+  unix          | "\n"
+  windows       | "\r\n"
+  lone_return   | "\r"
+  padded_return | " \r\t"
+  form_feed     | "\x0c"
+  new_page      | "\x0c\n\x0c"
+  vertical_tab  | "\x0b"
+  next_line     | "\u{85}"
+  line_break    | "\u{2028}"
+  new_paragraph | "\u{2029}"
+}
 
 test "however its lines end, a sheet is read whole or is a bad file" (rows: List<(LineEnd, Bool)>) {
   var text = "Sheet 1\n", entries = List<Entry>()
@@ -92,12 +104,7 @@ test "however its lines end, a sheet is read whole or is a bad file" (rows: List
     }
 
     text.add(if is_comment { "# Ekeby" } else { "{entries.size}. Per" })
-    text.add(match line_end {
-      :unix => "\n"
-      :windows => "\r\n"
-      :lone_return => "\r"
-      :padded_return => " \r\t"
-    })
+    text.add(line_end.text)
   }
 
   if mistake_in(text) is none { expect read_with_both(text).entries == entries }
@@ -119,6 +126,7 @@ const odd_pieces: List<Text> = [
   "\u{85}",
   "\u{a0}",
   "\u{2028}",
+  "\u{2029}",
   "\u{feff}",
   "٣",
   "²",

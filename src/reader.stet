@@ -28,6 +28,16 @@ pub data Malformed { line: Int, problem: Problem }
 // A line that's neither blank nor a comment, without the spaces around it.
 type Row { line: Int, text: Str }
 
+// Nothing in the line could be taken for the end of one, except in the blank space at its ends.
+spec fn is_unbroken(line: [u8]) -> Bool {
+  not line.trim().has('\r')
+    and not line.trim().has('\x0c')
+    and not line.has('\x0b')
+    and not line.contains("\u{85}")
+    and not line.contains("\u{2028}")
+    and not line.contains("\u{2029}")
+}
+
 // Digits, a dot and another digit.
 spec fn begins_like_a_date(row: [u8]) -> Bool {
   any dot in 1..row.size - 1 {
@@ -38,7 +48,7 @@ spec fn begins_like_a_date(row: [u8]) -> Bool {
 pub fn read_sheet(text: Str) -> Sheet {
   claim if succeeds { has_each_number_once(result.entries) }
   claim if succeeds {
-    every line in text.lines() { not line.trim().has('\r') }
+    every line in text.lines() { is_unbroken(line) }
   }
 
   claim if succeeds {
@@ -78,6 +88,10 @@ fn Row.malformed(self, problem: Problem) -> Malformed { Malformed { line: @line,
 
 fn rows_of(text: Str) -> List<Row> {
   claim if succeeds {
+    every line in text.lines() { is_unbroken(line) }
+  }
+
+  claim if succeeds {
     every line in text.lines() {
       line.trim().is_empty()
         or line.trim().starts_with("#")
@@ -87,6 +101,8 @@ fn rows_of(text: Str) -> List<Row> {
 
   var rows = List<Row>()
   for index, line in text.lines() {
+    invariant every done in text.lines()[..index] { is_unbroken(done) }
+
     trimmed = line.trim()
     if trimmed.has('\r') {
       fail Malformed { line: index + 1, problem: :carriage_return }

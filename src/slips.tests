@@ -3,6 +3,7 @@
 const forgotten_bar = "a reference needs a | before it"
 const carriage_return = "a carriage return is in the middle of the line"
 const digit_after_dot = "a digit follows the entry's dot, as in a date"
+const hidden_break = "the line has a hidden line or page break"
 
 // Returns the line and the message of each slip in a file.
 pub fn slips_in(text: Str) -> List<(Int, Text)> {
@@ -10,6 +11,10 @@ pub fn slips_in(text: Str) -> List<(Int, Text)> {
   for index, line in text.trim_prefix("\u{feff}").split('\n').list() {
     row = line.trim_chars(ascii_set(" \t\r\x0c"))
     if row.has('\r') { slips.push((index + 1, carriage_return)) }
+    if row.has('\x0c') or line.char_list().any(char => Int(char) is 0x0b | 0x85 | 0x2028 | 0x2029) {
+      slips.push((index + 1, hidden_break))
+    }
+
     name = row.cut('|').0.cut('.').1 else ""
     if not row.starts_with("#") and has_reference(name) { slips.push((index + 1, forgotten_bar)) }
     after_number = row.bytes[row.bytes.skip(0, ascii_set("0123456789"))..]
