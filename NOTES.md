@@ -13,7 +13,7 @@
 7. No sheet is used unless the old reader and the new one read it the same way.
 8. A link between two entries that exist is reported as refused exactly when its ends are different people in the printed family.
 9. Repeating a reference, or writing the same kind back from its other end, never changes who is one person, who is whose parent, or which links are refused.
-10. No ancestry is printed from a sheet that has a reference's words in a name, a digit directly after an entry's dot, or a carriage return in the middle of a line.
+10. No ancestry is printed from a sheet that has a reference's words in a name, a digit directly after an entry's dot, a hidden line or page break, or a carriage return in the middle of a line.
 11. Writing all the suggested references gets no link refused, and never brings together two entries whose names don't agree. Proofreading again then suggests nothing.
 12. A suggestion joins nobody until it's written. Without its two sections, the report is exactly as it is without `--proofread`, and so is the exit code.
 13. Renumbering the sheets, or naming the files in another order, never changes who is listed for different names, or who the suggestions would make one person.

@@ -50,6 +50,7 @@ These slips make a file bad:
 - **A forgotten `|`.** A name can't have `continued on sheet` or `same as sheet` anywhere in it, in any mix of ASCII capitals and small letters, with one or more spaces or tabs between the words. A comment can. No other wording is guessed at, so `2. Johan, see sheet 2` and `2. Johan cont. on sheet 2` are just names.
 - **A digit directly after an entry's dot,** as when the date `3.5.1820` wraps onto its own line. Only 0 to 9 count, and `1.Anna` and `2. 2nd Earl` are good. No more is guessed, so `3. 5. 1820` is still an entry, for a mother named `5. 1820`.
 - **A carriage return in the middle of a line,** even a comment. Only a line feed ends a line. A carriage return in the blank space at either end does no harm, so Windows line endings work.
+- **A hidden line or page break,** even in a comment. That's a form feed in the middle of a line, or a vertical tab, U+0085, U+2028 or U+2029 anywhere in one. A form feed in the blank space at either end does no harm.
 
 ## Copies
 Related families' folders may have some of the same sheets, and you can give them all. Two files are **copies** if they have the same sheet number and the same entry numbers, each with exactly the same name. The order of the entries, comments, blank lines and line endings don't matter, and a file that's named twice is a copy of itself. The copy that's named first is used. The others are counted, and have no say in the exit code:
@@ -130,7 +131,7 @@ Each proof is about one step of the program. Handing one step's result to the ne
 
 **Proved,** for every run that finishes its report:
 - **Files.** Each file's sheet comes from the text that was read at that file's own path, whatever the other files are called. That a file that's named twice is read only once is only tested.
-- **Slips.** A sheet that's used has no carriage return in the middle of a line, and no line that begins with digits, a dot and another digit. Each of its names has been searched for a reference's words. That the search finds them is only tested.
+- **Slips.** A sheet that's used has no hidden break, no carriage return in the middle of a line, and no line that begins with digits, a dot and another digit. Each of its names has been searched for a reference's words. That the search finds them is only tested.
 - **Copies.** A file is skipped exactly when an earlier one has its sheet number, and all the files with that number have the same entry numbers and names. So skipping loses and renames nobody. That it changes no relationship is only tested. The rules below are about the sheets that are used.
 - **Entries.** Each entry is kept once, with its name and references, and none is made up. One entry is another's father exactly when it has twice the number on the same sheet, and the mother when it has the next. A reference is called missing exactly when no entry has the place that it names. The other references of one kind between two entries are exactly one link.
 - **People.** Two entries are one person exactly when a chain of written references connects them, none of which is refused. A link is refused exactly when its two entries aren't made one person. A subject is exactly someone who's nobody's parent.

@@ -67,7 +67,14 @@ test "a reference's words are found anywhere in a name, and no other wording is"
       name = "{before}{first}{gap}{second}{other_gap}Sheet{after}"
       expect_agreement("Sheet 1\n1.{name}")
       expect_agreement("Sheet 1\n1. Anna\n2. {name} | continued on sheet 2\n")
-      expect mistake_in("# 1. {name}\nSheet 1\n1. Anna") is none
+
+      // A comment can have any words, but not a form feed between them.
+      in_comment = mistake_in("# 1. {name}\nSheet 1\n1. Anna")
+      if name.has('\x0c') {
+        expect in_comment == Malformed { line: 1, problem: :hidden_break }
+      } else {
+        expect in_comment is none
+      }
     }
   }
 }

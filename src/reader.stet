@@ -4,6 +4,9 @@ import ./sheet { Entry, Number, Place, Reference, Sheet, child_number, has_each_
 const max_digits = 18
 const space_or_tab = ascii_set(" \t")
 
+// An editor may start a new line at any of these, though the format doesn't.
+const hidden_breaks: List<Text> = ["\x0b", "\x0c", "\u{85}", "\u{2028}", "\u{2029}"]
+
 pub table Problem | message: Str {
   no_heading      | "expected a heading such as 'Sheet 1'"
   no_entries      | "the sheet has no entries"
@@ -15,11 +18,12 @@ pub table Problem | message: Str {
   forgotten_bar   | "a reference needs a | before it"
   carriage_return | "a carriage return is in the middle of the line"
   digit_after_dot | "a digit follows the entry's dot, as in a date"
+  hidden_break    | "the line has a hidden line or page break"
 }
 
 // A slip is a mistake that the old reader doesn't look for.
 pub fn Problem.is_slip(self) -> Bool {
-  self is :forgotten_bar | :carriage_return | :digit_after_dot
+  self is :forgotten_bar | :carriage_return | :digit_after_dot | :hidden_break
 }
 
 // Why a text isn't a sheet. Lines count from 1.
@@ -106,6 +110,10 @@ fn rows_of(text: Str) -> List<Row> {
     trimmed = line.trim()
     if trimmed.has('\r') {
       fail Malformed { line: index + 1, problem: :carriage_return }
+    }
+
+    if hidden_breaks.any(mark => trimmed.contains(mark)) {
+      fail Malformed { line: index + 1, problem: :hidden_break }
     }
 
     if trimmed.is_empty() or trimmed.starts_with("#") { continue }
