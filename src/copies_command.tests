@@ -277,3 +277,38 @@ test "such a file stops the run if it's missing or bad" with scenarios {
     expect run_command(command) == stopped(["{spelled}:1: the sheet has no entries"])
   })
 }
+
+const continued = "Sheet 1; 1. Anna; 2. Per | continued on sheet 2"
+const plain_copy = "Sheet 2; 1. Per; 2. Nils"
+const looping = "Sheet 9; 1. Bo; 2. Ulf | same as sheet 9 no. 1"
+const loop_notice = """
+  pedigree: the links that don't depend on the copies have a loop, so correct that first:
+  Refused links (1)
+    Bo [9:1] would be their own ancestor:
+      Bo [9:1] has the father Ulf [9:2]
+      Ulf [9:2] | same as sheet 9 no. 1  <- refused
+
+  """
+
+test "a loop is shown when a copy's reference stops the run, harmless or not" with scenarios {
+  (reference, code_without_loop) = each(("same as sheet 1 no. 2", 0), ("continued on sheet 7", 2))
+  other_copy = "Sheet 2; 1. Per | {reference}; 2. Nils"
+  first_lines = stopped([
+    "sheet 2 is given more than once: lind/2.txt, ek/2.txt",
+    "ek/2.txt has a reference that another copy lacks: no. 1 | {reference}",
+  ]).stderr
+
+  with_files(
+    [
+      ("1.txt", continued),
+      ("lind/2.txt", plain_copy),
+      ("ek/2.txt", other_copy),
+      ("9.txt", looping),
+    ],
+    () => {
+      expect run_command("1.txt lind/2.txt ek/2.txt").exit_code == code_without_loop
+      expect run_command("1.txt lind/2.txt ek/2.txt 9.txt")
+        == CommandResult { exit_code: 2, stderr: first_lines + loop_notice }
+    },
+  )
+}
