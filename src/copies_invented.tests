@@ -1,11 +1,11 @@
 // Runs the command on two folders' copies of invented families.
 import random
-import server/scenarios { CommandResult, run_command, write_file }
-import ./invention { Invention, Pointer, Shape, invent, page_of }
+import server/scenarios { CommandResult, read_file, run_command, write_file }
+import ./invention { Invention, Pointer, Shape, invent, page_of, spot_at }
 import ./main
 import ./model { Findings, written }
 import ./old_reader { OldReader }
-import ./sheet { Sheet }
+import ./sheet { Entry, Sheet }
 
 const numbers: List<Int> = List.filled_by(14, page => page + 1)
 
@@ -19,9 +19,13 @@ fn write_folder(folder: Str, sheets: [Sheet]) -> List<Text> {
 
 fn run_on(files: [Text]) -> CommandResult { run_command("--proofread {files.join(" ")}") }
 
+fn first_copies(files: [Text]) -> List<Text> {
+  files.group_by(file => copy file.cut('/').1 else "").values().map(group => group[0])
+}
+
 // What the ticket asks for: the report on the first copies alone, with one more line.
 fn with_copies_skipped(files: [Text]) -> CommandResult {
-  firsts = files.group_by(file => copy file.cut('/').1 else "").values().map(group => group[0])
+  firsts = first_copies(files)
   alone = run_on(firsts)
   (first_line, some(rest)) = alone.stdout.cut('\n') else panic("there's no report")
   count = files.size - firsts.size
@@ -82,17 +86,49 @@ fn are_one(found: Findings, pointer: Pointer) -> Bool {
   person.get(pointer.from) == person.get(pointer.to)
 }
 
-type Verdict = same_links | harmless | stops
+type Verdict = same_links | harmless | stops | stops_with_loop
+
+fn all_pointers(a: Invention, b: Invention) -> List<Pointer> {
+  (a.pointers + b.pointers).filter(pointer => pointer.from != pointer.to)
+}
+
+fn sure_pointers(a: Invention, b: Invention) -> List<Pointer> {
+  choices = every_choice(a, b)
+  all_pointers(a, b)
+    .filter(link => choices.all(one => one.pointers.any(own => own.is_same_link(link))))
+}
 
 // A slow model, in the words of README.md.
 fn verdict_on(a: Invention, b: Invention) -> Verdict {
-  choices = every_choice(a, b)
-  all = (a.pointers + b.pointers).filter(pointer => pointer.from != pointer.to)
-  sure = all.filter(link => choices.all(one => one.pointers.any(own => own.is_same_link(link))))
+  (all, sure) = (all_pointers(a, b), sure_pointers(a, b))
   if sure == all { return :same_links }
   shared = model.expected(Invention { ..a, pointers: sure })
-  is_harmless = all.all(link => sure.has(link) or are_one(shared, link))
-  if is_harmless and shared.refused_count == 0 { :harmless } else { :stops }
+  if shared.refused_count > 0 { return :stops_with_loop }
+  if all.all(link => sure.has(link) or are_one(shared, link)) { :harmless } else { :stops }
+}
+
+fn with_only(page: Sheet, sure: [Pointer]) -> Sheet {
+  entries = page.entries.map(entry => {
+    from = spot_at(page.number - 1, entry.number)
+    references = entry.references.filter(reference => {
+      to = spot_at(reference.target().sheet - 1, reference.target().number)
+      written_here = Pointer { from, to, is_continuation: reference is :continued_on(_) }
+      sure.any(link => link.is_same_link(written_here))
+    })
+
+    Entry { ..entry, references }
+  })
+
+  Sheet { ..page, entries }
+}
+
+// The refused links in a report on the first-named copies, with only their sure references.
+fn loop_notice(files: [Text], sure: [Pointer]) -> Text {
+  sheets = first_copies(files).map(file => OldReader.read(read_file(file) else panic("no file")))
+  report = run_on(write_folder("sure", sheets.map(page => with_only(page, sure)))).stdout
+  section = report.split_text("\n\n").first_where(block => block.starts_with("Refused links ("))
+    else panic("no link is refused")
+  "pedigree: the links that don't depend on the copies have a loop, so correct that first:\n{section}\n"
 }
 
 // Whichever copies are used, the family is the same, and no file's reference goes unnoticed.
@@ -119,15 +155,18 @@ fn check_folders(seed: u64) -> Verdict {
   for _ in 0..2 {
     rng.shuffle(edit files)
     ran = run_on(files)
-    if verdict is :stops {
+    if verdict is :stops | :stops_with_loop {
       expect ran.exit_code == 2 and ran.stdout == ""
-      expect ran.stderr.contains("has a reference that another copy lacks")
+      rows = ran.stderr.lines()
+      expect rows[1].contains("has a reference that another copy lacks")
+      notice = if verdict is :stops { "" } else { loop_notice(files, sure_pointers(a, b)) }
+      expect ran.stderr == "{rows[0]}\n{rows[1]}\n{notice}"
     } else {
       expect ran == with_copies_skipped(files)
     }
   }
 
-  if verdict is not :stops { expect_no_harm(a, b) }
+  if verdict is :same_links | :harmless { expect_no_harm(a, b) }
   verdict
 }
 
