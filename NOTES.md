@@ -1,7 +1,7 @@
 # Notes
 
 ## Open questions about the spec
-- **What should happen when copies have different references?** Copies are defined by their people alone, and the one that's named first is to be used. But then another copy's reference would be lost without a word, and the order of the files would decide who is related, against rules 2 and 4. So where a reference that only some copies have could matter, the run still stops with exit code 2, and names it. README.md says when. That errs toward stopping, as when a link is refused elsewhere in the family, since an exact answer would have to try every choice of copies. The other way would be to use every copy's references, but then a wrong one that was corrected in one folder would come back from another.
+None.
 
 ## Rules that must always hold
 1. A person's father has twice their number, and their mother the next number, on every sheet.

@@ -67,6 +67,14 @@ A bad file stops the run even if another file has its sheet. So do files that ha
 
 A link is *sure* if every file of some sheet writes it, at either end and however often. A reference that isn't sure stops the run, unless it names its own entry, or the sure links alone make its two entries one person and none of them is refused. So each family's copy may point back to the entry that it continues, as long as the charts have no loop.
 
+If the run stops and the sure links alone have a refused link, those two lines are followed by the refused links, as a report would print them for the first-named copies with only their sure references. The reference that was named may be harmless once the loop is gone.
+
+    pedigree: the links that don't depend on the copies have a loop, so correct that first:
+    Refused links (1)
+      Bo [9:1] would be their own ancestor:
+        Bo [9:1] has the father Ulf [9:2]
+        Ulf [9:2] | same as sheet 9 no. 1  <- refused
+
 ## Proofreading
 `--proofread` prints two more sections, after the problems and before the lines of descent. An empty one is left out. The rest of the report and the exit code don't change, and no file is written, so a suggestion joins nobody until you write it. If its sheet has copies, write it in each.
 
@@ -152,6 +160,6 @@ Each proof is about one step of the program. Handing one step's result to the ne
 - The rest of the report: the list of people, the printed lines with their counts and `(disputed)` marks, the counts in headings, the order of a link's two rows, and that nothing else is printed.
 - Both of those are tested by running the command on over 1,400 invented families, under three numberings each, and once more with many of their links written again. All that it prints is read back, and compared with a slow model. They have up to 12 sheets of up to 31 entries, with namesakes, long loops, and repeated and missing references. The number of loops is compared on 4,000 families, with and without repeats.
 - That the suggestions are the ones that the rounds give, that proofreading suggests nothing once they're written, and that renumbering changes neither who is listed nor who would be joined. Also the wording, order and counts of the two sections, and that the rest of the report is unchanged. The command is compared with a slow model on over 400 invented families, under two numberings each, and is run again with the suggestions written. The suggestions alone are compared on thousands more.
-- When copies' references stop the run, and that otherwise every choice of copies gives the same family, in which each copy's references are joined or reported. That's compared with a slow model on 1,000 invented pairs of folders, of up to 4 sheets each. Also the counts of sheets and copies, and that naming a file again changes only the `Skipped` line.
+- When copies' references stop the run, which refused links are then shown, and that otherwise every choice of copies gives the same family, in which each copy's references are joined or reported. That's compared with a slow model on 1,000 invented pairs of folders, of up to 4 sheets each. Also the counts of sheets and copies, and that naming a file again changes only the `Skipped` line.
 - That the two readers and the Python writer follow the format, and that a file is called bad for a slip only if it has one. Also the messages and exit codes for bad files, files that differ and lost output.
 - Size. 70,000 entries on 4,681 sheets take about a second, or under two with a copy of each, and 6,000 closely linked sheets with a few mistakes take about four. The time grows with the number of mistakes and the length of their loops, times the size of the family. Measured by hand, one ring of 20,000 sheets takes 15 to 30 seconds. Proofreading two overlapping charts of 400 sheets takes under a second, with 31 entries or 59 generations to a sheet. A round searches the whole family if it joins people whom the charts put in different generations, so where that happened in every round, 4,000 generations took 2 seconds and 23,600 took 49.

@@ -7,6 +7,9 @@ import ./sheet { Entry, Number, Place, Reference, Sheet, has_each_number_once }
 // A reference, and where it's written. `file` is a position among all the sheets that were given.
 pub data Mention { file: Size, from: Place, reference: Reference }
 
+// `sure_family` is what the copies that are used give with only their sure links.
+pub data Doubt { mention: Mention, sure_family: Family }
+
 // What makes references one link. The entries needn't exist.
 type LinkKey { ends: List<(Number, Number)>, is_continuation: Bool }
 
@@ -20,7 +23,7 @@ fn link_key(from: Place, reference: Reference) -> LinkKey {
 // `used` has one copy of each of the given sheets. A link that only some choices of copies have is
 // harmless if the links that they all have join its ends, and none of those is refused. Then every
 // choice has the same people and no loop. With a loop, even such a link could shift the blame.
-pub fn doubtful_reference(given: [Sheet], used: [Sheet]) -> Mention? {
+pub fn doubtful_reference(given: [Sheet], used: [Sheet]) -> Doubt? {
   proved require every page in used { has_each_number_once(page.entries) }
 
   if given.size == used.size { return none }
@@ -37,11 +40,12 @@ pub fn doubtful_reference(given: [Sheet], used: [Sheet]) -> Mention? {
   joined = Family.join(shared)
   var person_at = Map<Place, Size>()
   for at, slot in joined.chart.slots { person_at[slot.place] = joined.person_of[at] }
-  for mention in unsure {
-    if person_at.get(mention.reference.target()) != person_at[mention.from] { return mention }
-  }
+  unjoined = unsure.first_where(mention => {
+    person_at.get(mention.reference.target()) != person_at[mention.from]
+  })
 
-  if joined.refused.is_empty() { none } else { first_unsure }
+  if unjoined is none and joined.refused.is_empty() { return none }
+  Doubt { mention: unjoined else first_unsure, sure_family: joined }
 }
 
 // Leaves out references to their own entries, which change nothing.

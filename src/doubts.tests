@@ -8,7 +8,9 @@ fn doubt_in(texts: [Str]) -> Text? {
   found = doubtful_reference(given, without_copies(given))
   backwards = doubtful_reference(given.reversed(), without_copies(given.reversed()))
   expect (backwards is none) == (found is none)
-  found.map(mention => "file {mention.file}: {mention.from} | {mention.reference}")
+  found
+    .map(doubt => doubt.mention)
+    .map(mention => "file {mention.file}: {mention.from} | {mention.reference}")
 }
 
 test "a link that only one copy has is in doubt" {

@@ -112,9 +112,11 @@ fn read_chart(files: [cli.File]) -> (Chart, Int) {
   }
 
   if doubtful_reference(sheets, used) is some(doubt) {
-    complain_of_repeat(doubt.from.sheet, files, sheets)
-    written = "no. {doubt.from.number} | {doubt.reference}"
-    complain("{files[doubt.file]} has a reference that another copy lacks: {written}")
+    mention = doubt.mention
+    complain_of_repeat(mention.from.sheet, files, sheets)
+    written = "no. {mention.from.number} | {mention.reference}"
+    complain("{files[mention.file]} has a reference that another copy lacks: {written}")
+    if not doubt.sure_family.refused.is_empty() { complain_of_loops(doubt.sure_family) }
     fail Outcome.bad_file
   }
 
@@ -128,6 +130,14 @@ fn complain_of_repeat(number: Int, files: [cli.File], sheets: [Sheet]) {
   }
 
   complain("sheet {number} is given more than once: {names.join(", ")}")
+}
+
+fn complain_of_loops(sure_family: Family) {
+  complain("the links that don't depend on the copies have a loop, so correct that first:")
+
+  // A report's text is already safe to print, and has to look the same here, so it isn't escaped.
+  // If the write fails, there's nowhere left to say so.
+  _ = Stderr.write(Report.of(sure_family).refusals().trim_prefix("\n"))
 }
 
 fn run(options: Options) -> Outcome {

@@ -134,7 +134,7 @@ fn Report.statements(self, parentages: [Parentage]) -> Text {
   text
 }
 
-fn Report.refusals(self) -> Text {
+pub fn Report.refusals(self) -> Text {
   claim shows_refusals(result, @joined, @labels)
   claim result.is_empty() == @joined.refused.is_empty()
 

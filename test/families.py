@@ -20,10 +20,11 @@ def write_folder(folder, sheets):
         pathlib.Path(folder, str(number)).write_text(write_sheet(sheet))
 
 
-def run(title, sheets, options, exit_code, time_limit, copies=None):
+def run(title, sheets, options, exit_code, time_limit, copies=None, complaints=()):
     """Each sheet is a dict from an entry's number to its references. Any copies are named last.
 
-    Returns the printed lines, and the seconds that the run took.
+    Standard error has to have just the complaints. Returns the printed lines, and the seconds
+    that the run took.
     """
     write_folder(title, sheets)
     command = [os.environ["PROGRAM"], *options, *map(str, sheets)]
@@ -41,7 +42,7 @@ def run(title, sheets, options, exit_code, time_limit, copies=None):
 
     # A development build's runtime adds this note when a library's contract is slow to test.
     errors = [line for line in ran.stderr.splitlines() if not line.startswith("note: Testing a `require`")]
-    assert (ran.returncode, errors) == (exit_code, []), (ran.returncode, errors)
+    assert (ran.returncode, errors) == (exit_code, list(complaints)), (ran.returncode, errors)
     return ran.stdout.splitlines(), seconds
 
 

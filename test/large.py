@@ -83,8 +83,19 @@ def ring():
     """The slowest shape for the search, where one loop needs every link."""
     count = 2000
     sheets = {at + 1: {1: [], 2: [ContinuedOn((at + 1) % count + 1)]} for at in range(count)}
-    join("ring", sheets, ["--no-lines"], 1,
-         [f"Subjects ({count})", f"Distinct ancestors ({count})", f"Refused links ({count})"])
+    lines = join("ring", sheets, ["--no-lines"], 1,
+                 [f"Subjects ({count})", f"Distinct ancestors ({count})", f"Refused links ({count})"])
+
+    # When a copy's reference stops the run, all of that long section goes to standard error.
+    complaints = [
+        "pedigree: sheet 1 is given more than once: 1, copies/1",
+        "pedigree: copies/1 has a reference that another copy lacks: no. 1 | same as sheet 3 no. 1",
+        "pedigree: the links that don't depend on the copies have a loop, so correct that first:",
+        *lines[lines.index(f"Refused links ({count})"):],
+    ]
+    copies = {1: sheets[1] | {1: [SameAs(3, 1)]}}
+    printed, _ = run("ring with a copy", sheets, [], 2, 300, copies, complaints)
+    assert printed == [], printed[:3]
 
 
 full_tree()
