@@ -508,3 +508,24 @@ test "an entry after a page break or a line separator is a bad file, and isn't l
     expect run_on(["Sheet 1\n1. Anna\u{2028}2. Per\n"]) == bad_file("1.txt:2: {message}")
   })
 }
+
+test "a tab in a name is printed as a space, and a Hebrew name keeps its mark" with scenarios {
+  text = "Sheet 1\n1.\tAnna\tLind\t\tb. 1851\n2. דוד\u{200f}\n3. Karin\u{202e}Ek\x1b\n"
+  stdout = """
+    The old and new readers agree on 1 sheet.
+
+    Subjects (1)
+      Anna Lind  b. 1851 [1:1]
+
+    Distinct ancestors (2)
+      דוד\u{200f} [1:2]
+      Karin\u{fffd}Ek\u{fffd} [1:3]
+
+    Lines of descent (2)
+      no. 2: דוד\u{200f} [1:2] > Anna Lind  b. 1851 [1:1]
+      no. 3: Karin\u{fffd}Ek\u{fffd} [1:3] > Anna Lind  b. 1851 [1:1]
+
+    """
+
+  with_tool(() => { expect run_on([text]) == CommandResult { stdout } })
+}
