@@ -312,3 +312,19 @@ test "a loop is shown when a copy's reference stops the run, harmless or not" wi
     },
   )
 }
+
+test "that loop's names are printed as in a report" with scenarios {
+  odd_loop = looping.replace("Ulf", "Ulf\tEk\u{200e}\u{200f}\u{61c}\x1b[31m\u{202e}")
+  with_files([("a", odd_loop), ("b", "{odd_loop} | continued on sheet 7")], () => {
+    notice = loop_notice.replace("Ulf", "Ulf Ek\u{200e}\u{200f}\u{61c}\u{fffd}[31m\u{fffd}")
+    expect run_command("a b").stderr.ends_with(notice)
+  })
+}
+
+test "files aren't copies if their names for someone only look the same" with scenarios {
+  (name, other) =
+    each(("Per Ek", "Per\tEk"), ("Per", "Per\u{200f}"), ("M\u{e4}rta", "Ma\u{308}rta"))
+  with_files([("a", "Sheet 1; 1. {name}"), ("b", "Sheet 1; 1. {other}")], () => {
+    expect run_command("a b") == stopped(["sheet 1 is given more than once: a, b"])
+  })
+}

@@ -101,6 +101,28 @@ test "a name can't control the terminal" {
   expect Report.of(Family.join(Chart.of([page]))).labels == ["A\u{fffd}[2J\u{fffd}B [1:1]"]
 }
 
+// README.md's list, by code point.
+table printed_as(code: Int) -> Int {
+  0x09                               => 0x20
+  0x00..=0x1f or 0x7f..=0x9f         => 0xfffd
+  0x2028..=0x202e or 0x2066..=0x2069 => 0xfffd
+  0x10fe80..=0x10feff                => 0xfffd
+  else                               => code
+}
+
+test "every character of a name is printed as it is, unless README.md lists it" {
+  for first in 0..=0x10ffff by 256 {
+    var name = "", printed = ""
+    for code in first..first + 256 {
+      name.push_char(Char.of(u32(code)) else continue)
+      printed.push_char(Char.of(u32(printed_as(code))) else panic("not a character"))
+    }
+
+    page = Sheet { number: 1, entries: [Entry { number: 1, name }] }
+    expect Report.of(Family.join(Chart.of([page]))).labels == ["{printed} [1:1]"]
+  }
+}
+
 test "every claim, every conflict and every missing entry is printed, however many there are" {
   joined = family_of([
     "Sheet 1; 1. A | continued on sheet 2 | continued on sheet 3; 2. B; 3. C",
