@@ -46,4 +46,4 @@ None.
 - A skipped copy is still read by both readers, and stops the run if they disagree.
 - The `Skipped` line writes thousands with a comma, as the line above it does.
 - Charts with thousands of mistakes, or a loop through thousands of sheets, needn't be quick.
-- Control characters in a name are printed as U+FFFD.
+- The message about readers that disagree shows a name's tabs and direction marks as escapes, since they may be the difference.

@@ -46,6 +46,10 @@ Each file is one sheet, in UTF-8. Blank lines, and lines that begin with `#`, ar
 - Entries may be in any order, but a parent's child has to be on the sheet. Write `?` for an unknown name.
 - A name is any text without a `|`, and each `|` begins a reference. `continued on sheet 2` says that this person is no. 1 there.
 
+A report prints each tab inside a name as one space. It prints U+FFFD for the characters that could control a terminal or reorder a line: the other control characters (U+0000 to U+001F and U+007F to U+009F), U+202A to U+202E, and U+2066 to U+2069. So it does for the private-use U+10FE80 to U+10FEFF. All others are printed as they are, including the direction marks U+200E, U+200F and U+061C.
+
+Names are compared as they're written, so two that look the same can differ, both in copies and in proofreading. `ä` as one character differs from `a` followed by U+0308, and a name with a direction mark differs from one without.
+
 These slips make a file bad:
 - **A forgotten `|`.** A name can't have `continued on sheet` or `same as sheet` anywhere in it, in any mix of ASCII capitals and small letters, with one or more spaces or tabs between the words. A comment can. No other wording is guessed at, so `2. Johan, see sheet 2` and `2. Johan cont. on sheet 2` are just names.
 - **A digit directly after an entry's dot,** as when the date `3.5.1820` wraps onto its own line. Only 0 to 9 count, and `1.Anna` and `2. 2nd Earl` are good. No more is guessed, so `3. 5. 1820` is still an entry, for a mother named `5. 1820`.
@@ -161,5 +165,6 @@ Each proof is about one step of the program. Handing one step's result to the ne
 - Both of those are tested by running the command on over 1,400 invented families, under three numberings each, and once more with many of their links written again. All that it prints is read back, and compared with a slow model. They have up to 12 sheets of up to 31 entries, with namesakes, long loops, and repeated and missing references. The number of loops is compared on 4,000 families, with and without repeats.
 - That the suggestions are the ones that the rounds give, that proofreading suggests nothing once they're written, and that renumbering changes neither who is listed nor who would be joined. Also the wording, order and counts of the two sections, and that the rest of the report is unchanged. The command is compared with a slow model on over 400 invented families, under two numberings each, and is run again with the suggestions written. The suggestions alone are compared on thousands more.
 - When copies' references stop the run, which refused links are then shown, and that otherwise every choice of copies gives the same family, in which each copy's references are joined or reported. That's compared with a slow model on 1,000 invented pairs of folders, of up to 4 sheets each. Also the counts of sheets and copies, and that naming a file again changes only the `Skipped` line.
+- How each character of a name is printed, which is tried for all of Unicode.
 - That the two readers and the Python writer follow the format, and that a file is called bad for a slip only if it has one. Also the messages and exit codes for bad files, files that differ and lost output.
 - Size. 70,000 entries on 4,681 sheets take about a second, or under two with a copy of each, and 6,000 closely linked sheets with a few mistakes take about four. The time grows with the number of mistakes and the length of their loops, times the size of the family. Measured by hand, one ring of 20,000 sheets takes 15 to 30 seconds. Proofreading two overlapping charts of 400 sheets takes under a second, with 31 entries or 59 generations to a sheet. A round searches the whole family if it joins people whom the charts put in different generations, so where that happened in every round, 4,000 generations took 2 seconds and 23,600 took 49.

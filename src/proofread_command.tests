@@ -65,10 +65,29 @@ test "names are compared as they're written, and an empty section is left out" w
     The old and new readers agree on 2 sheets.
 
     Subjects (1)
-      Per\u{fffd}Lind [1:1]
+      Per Lind [1:1]
         also per lind [2:1]
 
     Distinct ancestors (0)
+
+    """)
+}
+
+test "names that only look the same don't agree" with scenarios {
+  (name, other) = each(("Per", "Per\u{200f}"), ("M\u{e4}rta", "Ma\u{308}rta"))
+  sheets: List<Text> = ["Sheet 1; 1. {name} | continued on sheet 2", "Sheet 2; 1. {other}"]
+  expect_report("--proofread --no-lines", sheets, 0, """
+    The old and new readers agree on 2 sheets.
+
+    Subjects (1)
+      {name} [1:1]
+        also {other} [2:1]
+
+    Distinct ancestors (0)
+
+    People with different names (1)
+      {name} [1:1]
+        also {other} [2:1]
 
     """)
 }

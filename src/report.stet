@@ -1,6 +1,5 @@
 // Puts a family into words. Each section begins with a blank line.
 import big { Nat }
-import printf
 import ./chart { Parentage }
 import ./conflicts { disputed_ties, is_disputed, mixed_roles, rival_parents }
 import ./descent { Descent, number_on_one_sheet }
@@ -20,9 +19,23 @@ pub type Report {
 }
 
 pub fn Report.of(joined: Family) -> Report {
-  labels =
-    joined.chart.slots.map(slot => "{printf.replace_control_chars(slot.name)} [{slot.place}]")
+  labels = joined.chart.slots.map(slot => "{printable(slot.name)} [{slot.place}]")
   Report { joined, descent: Descent.of(joined), labels }
+}
+
+// A name can't control the terminal. The marks that right-to-left names need are kept, unlike the
+// characters that begin or end a whole run of reordered text.
+fn printable(name: Str) -> Text {
+  var text = ""
+  for char in name.chars {
+    text.push_char(match char {
+      '\t' => ' '
+      '\u{200e}' | '\u{200f}' | '\u{61c}' => char
+      else => if char.is_unsafe_to_print() { '\u{fffd}' } else { char }
+    })
+  }
+
+  text
 }
 
 fn heading(title: Str, count: Int) -> Text { "\n{title} ({count})\n" }

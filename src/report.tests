@@ -101,7 +101,7 @@ test "a name can't control the terminal" {
   expect Report.of(Family.join(Chart.of([page]))).labels == ["A\u{fffd}[2J\u{fffd}B [1:1]"]
 }
 
-// README.md's list, by code point.
+// README.md's list, by code point, along with U+2028 and U+2029, which the reader refuses.
 table printed_as(code: Int) -> Int {
   0x09                               => 0x20
   0x00..=0x1f or 0x7f..=0x9f         => 0xfffd
