@@ -71,7 +71,9 @@ pub fn read_sheet(text: Str) -> Sheet {
   var entries = List<Entry>(), line_of = Map<Number, Int>()
   for at, row in rows[1..] {
     invariant every done in 0..=at { not begins_like_a_date(rows[done].text) }
-    invariant every entry in entries { line_of.has(entry.number) }
+    invariant every entry in entries {
+      line_of.has(entry.number) and not has_reference_words(entry.name)
+    }
 
     entry = read_entry(row.text) catch problem { fail row.malformed(problem) }
     if line_of.has(entry.number) { fail row.malformed(:repeated_number) }
@@ -131,7 +133,9 @@ fn read_heading(text: Str) -> Number? {
 }
 
 fn read_entry(text: Str) -> Entry {
-  claim if succeeds { not begins_like_a_date(text) }
+  claim if succeeds {
+    not begins_like_a_date(text) and not has_reference_words(result.name)
+  }
 
   (digits, some(rest)) = text.cut('.') else fail Problem.bad_number
   number = read_number(digits) else fail Problem.bad_number
