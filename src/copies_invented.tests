@@ -128,7 +128,8 @@ fn loop_notice(files: [Text], sure: [Pointer]) -> Text {
   report = run_on(write_folder("sure", sheets.map(page => with_only(page, sure)))).stdout
   section = report.split_text("\n\n").first_where(block => block.starts_with("Refused links ("))
     else panic("no link is refused")
-  "pedigree: the links that don't depend on the copies have a loop, so correct that first:\n{section}\n"
+  "pedigree: the links that don't depend on the copies have a loop, so correct that first:\n"
+    + "{section}\n"
 }
 
 // Whichever copies are used, the family is the same, and no file's reference goes unnoticed.
