@@ -1,6 +1,6 @@
 // Unless a test sets the old reader's answer, it runs the real Python.
 import ./sheet { Entry, Number, Reference }
-import ./slips { slips_in }
+import ./slips_model { slips_in }
 
 const sample =
   "# Ekeby\nSheet 1\n1. Anna\n2. Göran | continued on sheet 2\n5. ? | same as sheet 3 no. 4\n"

@@ -1,9 +1,9 @@
 // Runs the command on two folders' copies of invented families.
 import random
 import server/scenarios { CommandResult, read_file, run_command, write_file }
-import ./invention { Invention, Pointer, Shape, invent, page_of, spot_at }
+import ./family_generator { Invention, Pointer, Shape, invent, page_of, spot_at }
 import ./main
-import ./model { Findings, written }
+import ./joining_model { Findings, written }
 import ./old_reader { OldReader }
 import ./sheet { Entry, Sheet }
 
@@ -23,7 +23,7 @@ fn first_copies(files: [Text]) -> List<Text> {
   files.group_by(file => copy file.cut('/').1 else "").values().map(group => group[0])
 }
 
-// What the ticket asks for: the report on the first copies alone, with one more line.
+// The report on the first copies alone, with one more line.
 fn with_copies_skipped(files: [Text]) -> CommandResult {
   firsts = first_copies(files)
   alone = run_on(firsts)
@@ -102,7 +102,7 @@ fn sure_pointers(a: Invention, b: Invention) -> List<Pointer> {
 fn verdict_on(a: Invention, b: Invention) -> Verdict {
   (all, sure) = (all_pointers(a, b), sure_pointers(a, b))
   if sure == all { return :same_links }
-  shared = model.expected(Invention { ..a, pointers: sure })
+  shared = joining_model.expected(Invention { ..a, pointers: sure })
   if shared.refused_count > 0 { return :stops_with_loop }
   if all.all(link => sure.has(link) or are_one(shared, link)) { :harmless } else { :stops }
 }
@@ -134,9 +134,9 @@ fn loop_notice(files: [Text], sure: [Pointer]) -> Text {
 
 // Whichever copies are used, the family is the same, and no file's reference goes unnoticed.
 fn expect_no_harm(a: Invention, b: Invention) {
-  first = model.expected(a)
+  first = joining_model.expected(a)
   for choice in every_choice(a, b) {
-    found = model.expected(choice)
+    found = joining_model.expected(choice)
     expect Findings { ..found, refused: first.refused, missing: first.missing } == first
     for link in a.pointers + b.pointers {
       expect are_one(found, link)

@@ -1,4 +1,4 @@
-import ./spelling { all_agree, names_agree }
+import ./names_model { all_agree, names_agree }
 
 fn fit(a: Str, b: Str) -> Bool { Names.of(a).fit(Names.of(b)) }
 

@@ -1,7 +1,7 @@
 // Reads a printed report as a user would, and turns it into the model's terms. Every row has to be
 // understood, and every count in a heading has to be true.
-import ./invention { Invention, Pointer, number_of, page_of, spot_at }
-import ./model { Findings, written }
+import ./family_generator { Invention, Pointer, number_of, page_of, spot_at }
+import ./joining_model { Findings, written }
 import ./sheet { Sheet }
 
 // A row of a section, with the rows that are indented below it.

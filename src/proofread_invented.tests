@@ -4,15 +4,15 @@ import random
 import server/scenarios { CommandResult, run_command, write_file }
 import ./chart { Chart }
 import ./family { Family }
-import ./invention { Invention, Pointer, Shape, invent, number_of, page_of, spot_at }
+import ./family_generator { Invention, Pointer, Shape, invent, number_of, page_of, spot_at }
 import ./main
-import ./model
+import ./joining_model
 import ./old_reader { OldReader }
 import ./printout { read_report }
 import ./proofreading { suggestions }
-import ./rounds { Cast, Rounds }
+import ./proofread_model { Cast, Rounds }
 import ./sheet { Sheet }
-import ./spelling { names_agree }
+import ./names_model { names_agree }
 
 const spellings: List<Text> = [
   "?",
@@ -118,7 +118,7 @@ fn check_invention(shape: Shape, seed: u64) -> Rounds? {
   var rng = random.new(seed)
   var numbers = List.filled_by(14, page => page + 1) + [100, 999_999_999_999_999_999]
   invented = invent(shape, edit rng)
-  expected = model.expected(invented)
+  expected = joining_model.expected(invented)
   cast = Cast {
     invented,
     names: draw_names(invented, edit rng),

@@ -3,9 +3,9 @@ import random
 import server/scenarios { run_command, write_file }
 import ./chart { Chart }
 import ./family { Family }
-import ./invention { Invention, Shape, invent }
+import ./family_generator { Invention, Shape, invent }
 import ./main
-import ./model { Findings }
+import ./joining_model { Findings }
 import ./old_reader { OldReader }
 import ./printout { read_report }
 
@@ -51,7 +51,7 @@ fn check_invention(shape: Shape, seed: u64) -> Findings {
   var rng = random.new(seed)
   var numbers = List.filled_by(14, page => page + 1) + [100, 999_999_999_999_999_999]
   invented = invent(shape, edit rng)
-  expected = model.expected(invented)
+  expected = joining_model.expected(invented)
   for name_count in [1, 2, names.size] {
     expect found(invented, numbers, names[..name_count], edit rng) == expected
     rng.shuffle(edit numbers)
@@ -61,7 +61,7 @@ fn check_invention(shape: Shape, seed: u64) -> Findings {
   repeated = invented.with_repeats(edit rng)
   again = found(repeated, numbers, names, edit rng)
   expect Findings { ..again, refused: expected.refused } == expected
-  expect again == model.expected(repeated)
+  expect again == joining_model.expected(repeated)
   again
 }
 

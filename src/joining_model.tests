@@ -1,6 +1,6 @@
-// A slow model of the command. It knows a person only by where the invention put them, so it can't
-// see a name or a sheet's number.
-import ./invention { Invention, Pointer }
+// A slow model of how sheets are joined. It knows a person only by where the invention put them,
+// so it can't see a name or a sheet's number.
+import ./family_generator { Invention, Pointer }
 
 // A pointer as a report shows it, which is the same for each copy.
 pub type Written = (Int, Int, Bool)

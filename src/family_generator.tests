@@ -1,4 +1,4 @@
-// Invents families, and writes them out as sheets.
+// Invents families and writes them out as sheets, for the tests in the *_invented.tests files.
 import random
 import ./sheet { Entry, Place, Reference, Sheet }
 

@@ -1,7 +1,7 @@
 // A slow model of proofreading, which does each step of each round afresh, as README.md words it.
 // It knows a person only by one of their spots, so it can't see a sheet's number.
-import ./invention { Invention }
-import ./spelling { all_agree }
+import ./family_generator { Invention }
+import ./names_model { all_agree }
 
 // Each spot's name, and its person.
 pub data Cast { invented: Invention, names: Map<Int, Text>, person: Map<Int, Int> }
