@@ -1,13 +1,11 @@
 // Runs the command on two folders' copies of invented families.
 import random
 import server/scenarios { CommandResult, read_file, run_command, write_file }
-import ./family_generator { Invention, Pointer, Shape, invent, page_of, spot_at }
+import ./family_generator { Invention, Pointer, Shape, invent, page_of, plain_numbers, spot_at }
 import ./main
 import ./joining_model { Findings, written }
 import ./old_reader { OldReader }
 import ./sheet { Entry, Sheet }
-
-const numbers: List<Int> = List.filled_by(14, page => page + 1)
 
 fn with_tool(scene: fn()) { scenarios.run(main.main, autostart: false, scene: scene) }
 
@@ -36,7 +34,7 @@ fn with_copies_skipped(files: [Text]) -> CommandResult {
 test "naming files again only adds the Skipped line" (shape: Shape, seed: u64) with scenarios {
   with_tool(() => {
     var rng = random.new(seed)
-    sheets = invent(shape, edit rng).sheets(numbers, ["Per", "?", "Pehr"], edit rng)
+    sheets = invent(shape, edit rng).sheets(plain_numbers, ["Per", "?", "Pehr"], edit rng)
     var files = write_folder("a", sheets)
     for _ in 0..=rng.below(3) {
       again = files[rng.below(files.size)]
@@ -150,8 +148,8 @@ fn check_folders(seed: u64) -> Verdict {
   var rng = random.new(seed)
   a = invent(:crowded, edit rng)
   b = edited(a, edit rng)
-  var files = write_folder("a", a.sheets(numbers, ["Per"], edit rng))
-    + write_folder("b", b.sheets(numbers, ["Per"], edit rng))
+  var files = write_folder("a", a.sheets(plain_numbers, ["Per"], edit rng))
+    + write_folder("b", b.sheets(plain_numbers, ["Per"], edit rng))
   verdict = verdict_on(a, b)
   for _ in 0..2 {
     rng.shuffle(edit files)

@@ -2,6 +2,14 @@
 import random
 import ./sheet { Entry, Place, Reference, Sheet }
 
+const max_sheets = 12
+
+// A number for each sheet that a family can have, and one more for a reference to a missing sheet.
+pub const plain_numbers: List<Int> = List.filled_by(max_sheets + 1, page => page + 1)
+
+// To renumber a family, shuffle these. They include the largest that a sheet can have.
+pub const varied_numbers: List<Int> = plain_numbers + [100, 999_999_999_999_999_999]
+
 // An entry is a spot, which is 100 times its sheet's position plus its number, from 1 to 31.
 pub fn spot_at(page: Int, number: Int) -> Int { 100 * page + number }
 pub fn page_of(spot: Int) -> Int { spot / 100 }
@@ -59,7 +67,7 @@ fn crowded(edit rng: random.Rng) -> Invention {
 }
 
 fn sprawling(edit rng: random.Rng) -> Invention {
-  var invented = unlinked(5 + rng.below(8), 31, edit rng)
+  var invented = unlinked(5 + rng.below(max_sheets - 4), 31, edit rng)
   for page in 1..invented.sheet_count {
     earlier = invented.spots.filter(spot => page - 3 <= page_of(spot) < page)
     for _ in 0..=rng.below(3) {
@@ -76,7 +84,7 @@ fn sprawling(edit rng: random.Rng) -> Invention {
 }
 
 fn circling(edit rng: random.Rng) -> Invention {
-  var invented = unlinked(5 + rng.below(8), 3, edit rng)
+  var invented = unlinked(5 + rng.below(max_sheets - 4), 3, edit rng)
   is_continuation = rng.below(2) == 0
   for _ in 0..3 {
     var pages = List.filled_by(invented.sheet_count, page => page)

@@ -3,7 +3,7 @@ import random
 import server/scenarios { run_command, write_file }
 import ./chart { Chart }
 import ./family { Family }
-import ./family_generator { Invention, Shape, invent }
+import ./family_generator { Invention, Shape, invent, plain_numbers, varied_numbers }
 import ./main
 import ./joining_model { Findings }
 import ./old_reader { OldReader }
@@ -49,7 +49,7 @@ fn expect_real_loops(joined: Family) {
 // Then joins it with many of its links written again, and returns those findings.
 fn check_invention(shape: Shape, seed: u64) -> Findings {
   var rng = random.new(seed)
-  var numbers = List.filled_by(14, page => page + 1) + [100, 999_999_999_999_999_999]
+  var numbers = varied_numbers
   invented = invent(shape, edit rng)
   expected = joining_model.expected(invented)
   for name_count in [1, 2, names.size] {
@@ -108,13 +108,12 @@ test "so do ones whose loops need many links" with scenarios {
 // Few families leave the search a choice of loops, so this tries many, and doesn't run the command.
 test "as many loops are shown, however often and at whichever end the links are written" {
   set_time_limit(120s)
-  numbers = List.filled_by(14, page => page + 1)
   shape = each(Shape.crowded, Shape.circling)
   for seed in 0..2000 {
     var rng = random.new(u64(seed))
     invented = invent(shape, edit rng)
     loop_counts = [invented, invented.with_repeats(edit rng)].map(written => {
-      Family.join(Chart.of(written.sheets(numbers, names, edit rng))).loops.size
+      Family.join(Chart.of(written.sheets(plain_numbers, names, edit rng))).loops.size
     })
 
     expect (seed, loop_counts[1]) == (seed, loop_counts[0])

@@ -4,7 +4,9 @@ import random
 import server/scenarios { CommandResult, run_command, write_file }
 import ./chart { Chart }
 import ./family { Family }
-import ./family_generator { Invention, Pointer, Shape, invent, number_of, page_of, spot_at }
+import ./family_generator {
+  Invention, Pointer, Shape, invent, number_of, page_of, plain_numbers, spot_at, varied_numbers,
+}
 import ./main
 import ./joining_model
 import ./old_reader { OldReader }
@@ -116,7 +118,7 @@ fn Cast.check_writing(self, pointers: [Pointer], numbers: [Int], edit rng: rando
 // Proofreads one family under two numberings. Returns its rounds, unless a link is refused.
 fn check_invention(shape: Shape, seed: u64) -> Rounds? {
   var rng = random.new(seed)
-  var numbers = List.filled_by(14, page => page + 1) + [100, 999_999_999_999_999_999]
+  var numbers = varied_numbers
   invented = invent(shape, edit rng)
   expected = joining_model.expected(invented)
   cast = Cast {
@@ -192,7 +194,7 @@ fn Cast.add_crossed_groups(edit self, edit rng: random.Rng) {
 // Few groups are let off a loop, so this tries many families, and doesn't run the command.
 test "the suggestions are the model's, even where a group is held back and later joined" {
   set_time_limit(120s)
-  var numbers = List.filled_by(14, page => page + 1), releases = 0
+  var numbers = plain_numbers, releases = 0
   for seed in 0..8000 {
     var rng = random.new(u64(seed))
     rng.shuffle(edit numbers)
