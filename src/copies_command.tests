@@ -2,22 +2,10 @@
 import shlex
 import system
 import server/scenarios { CommandResult, run_command, write_file }
-import ./main
+import ./command_helpers { stopped, with_files }
 import ./old_reader { OldReader }
 import ./reader { Malformed }
 import ./samples { sheets_of }
-
-// Each file has a name and a text, with "; " between its lines.
-fn with_files(files: [(Str, Str)], scene: fn()) {
-  scenarios.run(main.main, autostart: false, scene: () => {
-    for (name, text) in files { write_file("{name}", text.replace("; ", "\n") + "\n") }
-    scene()
-  })
-}
-
-fn stopped(messages: [Str]) -> CommandResult {
-  CommandResult { exit_code: 2, stderr: messages.map(message => "pedigree: {message}\n").join("") }
-}
 
 const anna = "Sheet 1; 1. Anna Lind; 2. Per Lind | continued on sheet 2"
 const per = "Sheet 2; 1. Per Lind; 2. Nils Lind; 3. Märta Holm"
@@ -63,7 +51,7 @@ test "order, comments and line endings don't matter, and a file is a copy of its
     with scenarios {
   shuffled = "# From the parish register; Sheet 2; ; 3. Märta Holm; 1. Per Lind; # Check this one; "
     + "2. Nils Lind"
-  windows = "Sheet 2\r; 1. Per Lind\r; 2. Nils Lind\r; 3. Märta Holm\r"
+  windows = "Sheet 2\r; 1. Per Lind\r; 2. Nils Lind\r; 3. Märta Holm\r; "
   stdout = """
     The old and new readers agree on 1 sheet.
     Skipped 3 copies.

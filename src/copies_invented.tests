@@ -1,13 +1,11 @@
 // Runs the command on two folders' copies of invented families.
 import random
 import server/scenarios { CommandResult, read_file, run_command, write_file }
+import ./command_helpers { with_tool }
 import ./family_generator { Invention, Pointer, Shape, invent, page_of, plain_numbers, spot_at }
-import ./main
 import ./joining_model { Findings, written }
 import ./old_reader { OldReader }
 import ./sheet { Entry, Sheet }
-
-fn with_tool(scene: fn()) { scenarios.run(main.main, autostart: false, scene: scene) }
 
 // Writes the sheets in the folder, and returns their paths.
 fn write_folder(folder: Str, sheets: [Sheet]) -> List<Text> {
@@ -15,7 +13,7 @@ fn write_folder(folder: Str, sheets: [Sheet]) -> List<Text> {
   sheets.map(page => "{folder}/{page.number}")
 }
 
-fn run_on(files: [Text]) -> CommandResult { run_command("--proofread {files.join(" ")}") }
+fn proofread(files: [Text]) -> CommandResult { run_command("--proofread {files.join(" ")}") }
 
 fn first_copies(files: [Text]) -> List<Text> {
   files.group_by(file => copy file.cut('/').1 else "").values().map(group => group[0])
@@ -24,7 +22,7 @@ fn first_copies(files: [Text]) -> List<Text> {
 // The report on the first copies alone, with one more line.
 fn with_copies_skipped(files: [Text]) -> CommandResult {
   firsts = first_copies(files)
-  alone = run_on(firsts)
+  alone = proofread(firsts)
   (first_line, some(rest)) = alone.stdout.cut('\n') else panic("there's no report")
   count = files.size - firsts.size
   skipped = if count == 1 { "Skipped 1 copy." } else { "Skipped {count} copies." }
@@ -41,7 +39,7 @@ test "naming files again only adds the Skipped line" (shape: Shape, seed: u64) w
       files.insert(rng.below(files.size + 1), again)
     }
 
-    expect run_on(files) == with_copies_skipped(files)
+    expect proofread(files) == with_copies_skipped(files)
   })
 }
 
@@ -123,7 +121,7 @@ fn with_only(page: Sheet, sure: [Pointer]) -> Sheet {
 // The refused links in a report on the first-named copies, with only their sure references.
 fn loop_notice(files: [Text], sure: [Pointer]) -> Text {
   sheets = first_copies(files).map(file => OldReader.read(read_file(file) else panic("no file")))
-  report = run_on(write_folder("sure", sheets.map(page => with_only(page, sure)))).stdout
+  report = proofread(write_folder("sure", sheets.map(page => with_only(page, sure)))).stdout
   section = report.split_text("\n\n").first_where(block => block.starts_with("Refused links ("))
     else panic("no link is refused")
   "pedigree: the links that don't depend on the copies have a loop, so correct that first:\n"
@@ -153,7 +151,7 @@ fn check_folders(seed: u64) -> Verdict {
   verdict = verdict_on(a, b)
   for _ in 0..2 {
     rng.shuffle(edit files)
-    ran = run_on(files)
+    ran = proofread(files)
     if verdict is :stops | :stops_with_loop {
       expect ran.exit_code == 2 and ran.stdout == ""
       rows = ran.stderr.lines()

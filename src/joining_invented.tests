@@ -1,20 +1,18 @@
 // Runs the command on invented families, and compares all that it prints with the slow model.
 import random
-import server/scenarios { run_command, write_file }
+import server/scenarios
 import ./chart { Chart }
+import ./command_helpers { run_on_invented, with_tool }
 import ./family { Family }
 import ./family_generator { Invention, Shape, invent, plain_numbers, varied_numbers }
-import ./main
 import ./joining_model { Findings }
-import ./old_reader { OldReader }
 import ./printout { read_report }
 
 const names: List<Text> = ["Per Persson", "?", "Pehr Persson", "Märta Holm, b. 1790", "per persson"]
 
 fn found(invented: Invention, numbers: [Int], in_use: [Text], edit rng: random.Rng) -> Findings {
   sheets = invented.sheets(numbers, in_use, edit rng)
-  for at, page in sheets { write_file("{at}", OldReader.write(page)) }
-  ran = run_command(List.filled_by(sheets.size, at => "{at}").join(" "))
+  ran = run_on_invented("", sheets)
   expect ran.stderr == ""
   expect_real_loops(Family.join(Chart.of(sheets)))
   read_report(ran.stdout, ran.exit_code, invented, numbers, sheets)
@@ -64,8 +62,6 @@ fn check_invention(shape: Shape, seed: u64) -> Findings {
   expect again == joining_model.expected(repeated)
   again
 }
-
-fn with_tool(scene: fn()) { scenarios.run(main.main, autostart: false, scene: scene) }
 
 test "an invented family joins as the model says, however it's numbered" (shape: Shape, seed: u64)
     with scenarios {

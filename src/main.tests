@@ -1,15 +1,13 @@
-// These tests run the real main, and the real Python, on a simulated machine.
 import server/scenarios { CommandResult, run_command, start_command, write_file }
+import ./command_helpers { expect_report, run_on, stopped, with_files, with_tool }
 import ./old_reader { OldReader }
 
-fn with_tool(scene: fn()) {
-  scenarios.run(main, autostart: false, scene: scene, files: [
-    ("first", "Sheet 1\n1. Anna\n2. Johan | continued on sheet 2\n"),
-    ("second", "Sheet 2\n1. Johan\n3. Brita\n"),
-    ("gap", "Sheet 3\n1. Nils\n4. Olof\n"),
-    ("latin", concat(["Sheet 4\n1. G", [0xf6], "ran\n"])),
-  ])
-}
+const files: [(Str, Str)] = [
+  ("first", "Sheet 1; 1. Anna; 2. Johan | continued on sheet 2"),
+  ("second", "Sheet 2; 1. Johan; 3. Brita"),
+  ("gap", "Sheet 3; 1. Nils; 4. Olof"),
+  ("rival", "Sheet 1; 1. Karin"),
+]
 
 const people = """
   The old and new readers agree on 2 sheets.
@@ -33,7 +31,7 @@ const lines = """
   """
 
 test "sheets are joined, in whatever order they're named" with scenarios {
-  with_tool(() => {
+  with_files(files, () => {
     expect run_command("first second") == CommandResult { stdout: people + lines }
     expect run_command("second first") == CommandResult { stdout: people + lines }
     expect run_command("--no-lines first second") == CommandResult { stdout: people }
@@ -41,7 +39,7 @@ test "sheets are joined, in whatever order they're named" with scenarios {
 }
 
 test "a problem in the charts is printed with the rest, and exits with 1" with scenarios {
-  with_tool(() => {
+  with_files(files, () => {
     ran = run_command("first")
     expect ran.exit_code == 1 and ran.stderr == ""
     expect ran.stdout.contains("References to missing entries (1)")
@@ -50,29 +48,26 @@ test "a problem in the charts is printed with the rest, and exits with 1" with s
 }
 
 test "each bad file is named, and no ancestry is printed" with scenarios {
-  with_tool(() => {
-    stderr = """
-      pedigree: gap:3: this person's child, who has half the number, isn't on the sheet
-      pedigree: absent: no such file or folder
-      pedigree: latin: it isn't UTF-8 text
-
-      """
-
-    expect run_command("gap first absent latin") == CommandResult { exit_code: 2, stderr }
+  with_files(files, () => {
+    write_file("latin", concat(["Sheet 4\n1. G", [0xf6], "ran\n"]))
+    expect run_command("gap first absent latin") == stopped([
+      "gap:3: this person's child, who has half the number, isn't on the sheet",
+      "absent: no such file or folder",
+      "latin: it isn't UTF-8 text",
+    ])
   })
 }
 
 test "two different files can't be one sheet, and a sheet is needed" with scenarios {
-  with_tool(() => {
-    write_file("rival", "Sheet 1\n1. Karin\n")
-    stderr = "pedigree: sheet 1 is given more than once: first, rival\n"
-    expect run_command("first second rival") == CommandResult { exit_code: 2, stderr }
+  with_files(files, () => {
+    expect run_command("first second rival")
+      == stopped(["sheet 1 is given more than once: first, rival"])
     expect run_command("").exit_code == 2
   })
 }
 
 test "if the readers disagree, no ancestry is printed" with scenarios {
-  with_tool(() => {
+  with_files(files, () => {
     OldReader.read.answer_next(Malformed { line: 2, problem: :no_name })
     ran = run_command("first second gap")
     expect ran.exit_code == 3 and ran.stdout == ""
@@ -81,24 +76,10 @@ test "if the readers disagree, no ancestry is printed" with scenarios {
 }
 
 test "a reader that goes away ends the tool with 141" with scenarios {
-  with_tool(() => {
+  with_files(files, () => {
     process = start_command("first second")
     process.close_output()
     expect process.wait_for_exit(1m) == 141
-  })
-}
-
-// Runs the command on these sheets, which have "; " between their entries, and expects it to find a
-// problem and print this report.
-fn expect_report(options: Str, sheets: [Str], stdout: Str) {
-  with_tool(() => {
-    var command = "{options}"
-    for at, text in sheets {
-      write_file("{at}.txt", text.replace("; ", "\n"))
-      command.add(" {at}.txt")
-    }
-
-    expect run_command(command) == CommandResult { exit_code: 1, stdout }
   })
 }
 
@@ -108,7 +89,7 @@ test "a continuation that a cross-reference confirms isn't refused" with scenari
     "Sheet 2; 1. Johan | same as sheet 1 no. 2; 2. Per | continued on sheet 1",
   ]
 
-  expect_report("", sheets, """
+  expect_report("", sheets, 1, """
     The old and new readers agree on 2 sheets.
 
     Subjects (1)
@@ -139,7 +120,7 @@ test "one that nothing confirms is refused with the mistake" with scenarios {
     "Sheet 2; 1. Johan; 2. Per | continued on sheet 1",
   ]
 
-  expect_report("", sheets, """
+  expect_report("", sheets, 1, """
     The old and new readers agree on 2 sheets.
 
     Subjects (2)
@@ -170,7 +151,7 @@ test "other sheet numbers refuse the same link" with scenarios {
     "Sheet 4; 1. Johan | same as sheet 9 no. 2; 2. Per | continued on sheet 9",
   ]
 
-  expect_report("--no-lines", sheets, """
+  expect_report("--no-lines", sheets, 1, """
     The old and new readers agree on 2 sheets.
 
     Subjects (1)
@@ -199,7 +180,7 @@ test "no confirmed continuation on a long loop is refused" with scenarios {
     "Sheet 4; 1. Nils | same as sheet 3 no. 2; 2. Olof | continued on sheet 2",
   ]
 
-  expect_report("", sheets, """
+  expect_report("", sheets, 1, """
     The old and new readers agree on 4 sheets.
 
     Subjects (1)
@@ -239,7 +220,7 @@ test "on one loop, only the confirmed continuation is spared" with scenarios {
     "Sheet 3; 1. Brita; 2. Nils | continued on sheet 1",
   ]
 
-  expect_report("--no-lines", sheets, """
+  expect_report("--no-lines", sheets, 1, """
     The old and new readers agree on 3 sheets.
 
     Subjects (2)
@@ -272,7 +253,7 @@ test "a cross-reference isn't refused if a third entry joins its ends" with scen
     "Sheet 4; 1. Karin; 2. Erik | same as sheet 1 no. 1",
   ]
 
-  expect_report("--no-lines", sheets, """
+  expect_report("--no-lines", sheets, 1, """
     The old and new readers agree on 4 sheets.
 
     Subjects (2)
@@ -307,7 +288,7 @@ test "a mistake that's written at both ends is one link, and is marked at both" 
     "Sheet 1; 1. Anna; 2. Per | same as sheet 1 no. 4; 4. Per the elder | same as sheet 1 no. 2",
   ]
 
-  expect_report("", sheets, """
+  expect_report("", sheets, 1, """
     The old and new readers agree on 1 sheet.
 
     Subjects (1)
@@ -336,7 +317,7 @@ test "a mistake doesn't outlast a good link by being written at both ends" with 
     "Sheet 2; 1. Per; 2. Per the elder | same as sheet 1 no. 2",
   ]
 
-  expect_report("", sheets, """
+  expect_report("", sheets, 1, """
     The old and new readers agree on 2 sheets.
 
     Subjects (2)
@@ -368,7 +349,7 @@ test "a link's rows are in order of sheet and number, whether it's refused or no
     "Sheet 11; 1. Pehr | same as sheet 9 no. 1 | same as sheet 10 no. 2",
   ]
 
-  expect_report("--no-lines", sheets, """
+  expect_report("--no-lines", sheets, 1, """
     The old and new readers agree on 3 sheets.
 
     Subjects (1)
@@ -396,7 +377,7 @@ test "a mistake that one entry repeats is one link, in one loop" with scenarios 
     "Sheet 1; 1. Anna; 2. Per; 4. Per the elder | same as sheet 1 no. 2 | same as sheet 1 no. 2",
   ]
 
-  expect_report("--no-lines", sheets, """
+  expect_report("--no-lines", sheets, 1, """
     The old and new readers agree on 1 sheet.
 
     Subjects (1)
@@ -414,37 +395,27 @@ test "a mistake that one entry repeats is one link, in one loop" with scenarios 
     """)
 }
 
-// Runs the command on these files, which are named 1.txt and so on.
-fn run_on(texts: [Str]) -> CommandResult {
-  for at, text in texts { write_file("{at + 1}.txt", text) }
-  run_command(List.filled_by(texts.size, at => "{at + 1}.txt").join(" "))
-}
-
-fn bad_file(message: Str) -> CommandResult {
-  CommandResult { exit_code: 2, stderr: "pedigree: {message}\n" }
-}
-
 test "a reference without its | is a bad file, and isn't part of a name" with scenarios {
   with_tool(() => {
-    expect run_on([
+    expect run_on("", [
       "Sheet 1\n1. Anna\n2. Johan continued on sheet 2\n",
       "Sheet 2\n1. Johan\n2. Per\n",
-    ]) == bad_file("1.txt:3: a reference needs a | before it")
+    ]) == stopped(["1.txt:3: a reference needs a | before it"])
 
-    expect run_on([
+    expect run_on("", [
       "Sheet 1\n1. Anna\n2. Johan\n",
       "# From the other parish\nSheet 2\n\n1. Johan (Same  as\tSheet 1, no. 2) | continued on sheet 2\n",
-    ]) == bad_file("2.txt:4: a reference needs a | before it")
+    ]) == stopped(["2.txt:4: a reference needs a | before it"])
   })
 }
 
 test "a carriage return in the middle of a line is a bad file, even in a comment" with scenarios {
   with_tool(() => {
     message = "a carriage return is in the middle of the line"
-    expect run_on(["Sheet 1\n1. Anna\n# From the baptisms\r2. Johan\n3. Karin\n"])
-      == bad_file("1.txt:3: {message}")
-    expect run_on(["Sheet 1\n1. Anna\r2. Johan\n"]) == bad_file("1.txt:2: {message}")
-    expect run_on(["Sheet 1\r1. Anna\r2. Johan\r"]) == bad_file("1.txt:1: {message}")
+    expect run_on("", ["Sheet 1\n1. Anna\n# From the baptisms\r2. Johan\n3. Karin\n"])
+      == stopped(["1.txt:3: {message}"])
+    expect run_on("", ["Sheet 1\n1. Anna\r2. Johan\n"]) == stopped(["1.txt:2: {message}"])
+    expect run_on("", ["Sheet 1\r1. Anna\r2. Johan\r"]) == stopped(["1.txt:1: {message}"])
   })
 }
 
@@ -469,13 +440,13 @@ test "one at either end of a line isn't, and nor are a reference's words in a co
 
     """
 
-  with_tool(() => { expect run_on([text]) == CommandResult { stdout } })
+  expect_report("", [text], 0, stdout)
 }
 
 test "a date that wraps onto its own line is a bad file, and isn't a parent" with scenarios {
   with_tool(() => {
-    expect run_on(["Sheet 1\n1. Anna\n2. Per Lind, b.\n3.5.1820\n"])
-      == bad_file("1.txt:4: a digit follows the entry's dot, as in a date")
+    expect run_on("", ["Sheet 1\n1. Anna\n2. Per Lind, b.\n3.5.1820\n"])
+      == stopped(["1.txt:4: a digit follows the entry's dot, as in a date"])
   })
 }
 
@@ -494,18 +465,15 @@ test "a digit anywhere else is part of a name, and a form feed at a line's end i
 
     """
 
-  with_tool(() => {
-    write_file("1.txt", text)
-    expect run_command("--no-lines 1.txt") == CommandResult { stdout }
-  })
+  expect_report("--no-lines", [text], 0, stdout)
 }
 
 test "an entry after a page break or a line separator is a bad file, and isn't lost"
     with scenarios {
   with_tool(() => {
     message = "the line has a hidden line or page break"
-    expect run_on(["Sheet 1\n1. Anna\n# page 2\x0c2. Per\n"]) == bad_file("1.txt:3: {message}")
-    expect run_on(["Sheet 1\n1. Anna\u{2028}2. Per\n"]) == bad_file("1.txt:2: {message}")
+    expect run_on("", ["Sheet 1\n1. Anna\n# page 2\x0c2. Per\n"]) == stopped(["1.txt:3: {message}"])
+    expect run_on("", ["Sheet 1\n1. Anna\u{2028}2. Per\n"]) == stopped(["1.txt:2: {message}"])
   })
 }
 
@@ -527,5 +495,5 @@ test "a tab in a name is printed as a space, and a Hebrew name keeps its mark" w
 
     """
 
-  with_tool(() => { expect run_on([text]) == CommandResult { stdout } })
+  expect_report("", [text], 0, stdout)
 }

@@ -1,19 +1,10 @@
 // Runs the command with --proofread, and compares all that it prints.
-import server/scenarios { CommandResult, run_command, write_file }
-import ./main
-
-// The sheets have "; " between their entries.
-fn expect_report(options: Str, sheets: [Text], exit_code: Int, stdout: Str) {
-  scenarios.run(main.main, autostart: false, scene: () => {
-    for at, text in sheets { write_file("{at}", text.replace("; ", "\n")) }
-    files = List.filled_by(sheets.size, at => "{at}").join(" ")
-    expect run_command("{options} {files}") == CommandResult { exit_code, stdout }
-  })
-}
+import server/scenarios
+import ./command_helpers { expect_report }
 
 test "people with different names are listed together, before the lines of descent, and exit with 0"
     with scenarios {
-  sheets: List<Text> = [
+  sheets = [
     "Sheet 1; 1. Anna; 2. Johan; 3. Karin; 4. Per | continued on sheet 2; "
       + "6. Per, b. 1750 | same as sheet 1 no. 4; 7. Stina | continued on sheet 3",
     "Sheet 2; 1. Per, b. 1790",
@@ -60,7 +51,7 @@ test "people with different names are listed together, before the lines of desce
 }
 
 test "names are compared as they're written, and an empty section is left out" with scenarios {
-  sheets: List<Text> = ["Sheet 1; 1. Per\tLind | continued on sheet 2", "Sheet 2; 1. per lind"]
+  sheets = ["Sheet 1; 1. Per\tLind | continued on sheet 2", "Sheet 2; 1. per lind"]
   expect_report("--proofread --no-lines", sheets, 0, """
     The old and new readers agree on 2 sheets.
 
@@ -75,7 +66,7 @@ test "names are compared as they're written, and an empty section is left out" w
 
 test "names that only look the same don't agree" with scenarios {
   (name, other) = each(("Per", "Per\u{200f}"), ("M\u{e4}rta", "Ma\u{308}rta"))
-  sheets: List<Text> = ["Sheet 1; 1. {name} | continued on sheet 2", "Sheet 2; 1. {other}"]
+  sheets = ["Sheet 1; 1. {name} | continued on sheet 2", "Sheet 2; 1. {other}"]
   expect_report("--proofread --no-lines", sheets, 0, """
     The old and new readers agree on 2 sheets.
 
@@ -93,7 +84,7 @@ test "names that only look the same don't agree" with scenarios {
 }
 
 test "references are suggested for every generation that two charts share" with scenarios {
-  sheets: List<Text> = [
+  sheets = [
     "Sheet 1; 1. Anna; 2. Johan Lind; 4. Per Lind, b. 1750; 5. Märta Holm; 8. Nils Lind; "
       + "9. ?; 10. Olof Holm; 16. Erik Lind",
     "Sheet 2; 1. Johan Lind | same as sheet 1 no. 2; 2. per  LIND; 3. Märtha Holm; 4. ?; "
@@ -145,7 +136,7 @@ test "references are suggested for every generation that two charts share" with 
 
 test "writing a reference that wasn't suggested lists its names, and suggests more above it"
     with scenarios {
-  sheets: List<Text> = [
+  sheets = [
     "Sheet 1; 1. Anna; 2. Johan Lind; 4. Per Lind, b. 1750; 5. Märta Holm; 8. Nils Lind; "
       + "9. ?; 10. Olof Holm; 16. Erik Lind",
     "Sheet 2; 1. Johan Lind | same as sheet 1 no. 2; 2. per  LIND | same as sheet 1 no. 4; "
@@ -192,7 +183,7 @@ test "writing a reference that wasn't suggested lists its names, and suggests mo
 }
 
 test "a ? between two names joins neither, and a missing sheet stops no suggestion" with scenarios {
-  sheets: List<Text> = [
+  sheets = [
     "Sheet 11; 1. Anna | same as sheet 9 no. 1; 2. Olof; 3. Karin",
     "Sheet 10; 1. Anna | same as sheet 9 no. 1; 2. Per; 3. Märta; 4. Nils | continued on sheet 77",
     "Sheet 9; 1. Anna; 2. Per; 3. ?; 4. Nils",
@@ -247,7 +238,7 @@ test "a ? between two names joins neither, and a missing sheet stops no suggesti
 }
 
 test "a father isn't suggested to be his own father" with scenarios {
-  sheets: List<Text> = [
+  sheets = [
     "Sheet 1; 1. Anna; 2. Per; 3. Karin; 4. Per",
     "Sheet 2; 1. Anna | same as sheet 1 no. 1; 2. Per | same as sheet 1 no. 4; 3. Karin",
   ]
@@ -282,7 +273,7 @@ test "a father isn't suggested to be his own father" with scenarios {
 }
 
 test "two groups that would only make a loop together are both held back" with scenarios {
-  sheets: List<Text> = [
+  sheets = [
     "Sheet 1; 1. Anna; 2. Per; 3. Karin; 5. Karin; 6. Per",
     "Sheet 2; 1. Anna | same as sheet 1 no. 1; 2. Per | same as sheet 1 no. 6; "
       + "3. Karin | same as sheet 1 no. 5",
@@ -315,7 +306,7 @@ test "two groups that would only make a loop together are both held back" with s
 }
 
 test "someone who's both a father and a mother matches nobody" with scenarios {
-  sheets: List<Text> = [
+  sheets = [
     "Sheet 1; 1. Anna; 2. ?; 3. Karin; 7. ? | same as sheet 1 no. 2",
     "Sheet 2; 1. Anna | same as sheet 1 no. 1; 2. Per; 3. Karin; 6. Erik",
     "Sheet 3; 1. Karin | same as sheet 1 no. 3; 2. Erik; 3. Stina",
@@ -363,7 +354,7 @@ test "someone who's both a father and a mother matches nobody" with scenarios {
 }
 
 test "nothing is suggested while a link is refused" with scenarios {
-  sheets: List<Text> = [
+  sheets = [
     "Sheet 1; 1. Anna; 2. Per; 3. Karin; 4. Per | same as sheet 1 no. 2",
     "Sheet 2; 1. Annika | same as sheet 1 no. 1; 3. Karin",
   ]

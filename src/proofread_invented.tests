@@ -1,15 +1,14 @@
 // Proofreads invented families, compares the result with the slow model, and writes what's
 // suggested.
 import random
-import server/scenarios { CommandResult, run_command, write_file }
+import server/scenarios { CommandResult }
 import ./chart { Chart }
+import ./command_helpers { run_on_invented, with_tool }
 import ./family { Family }
 import ./family_generator {
   Invention, Pointer, Shape, invent, number_of, page_of, plain_numbers, spot_at, varied_numbers,
 }
-import ./main
 import ./joining_model
-import ./old_reader { OldReader }
 import ./printout { read_report }
 import ./proofreading { suggestions }
 import ./proofread_model { Cast, Rounds }
@@ -41,11 +40,6 @@ fn Cast.sheets(self, numbers: [Int], edit rng: random.Rng) -> List<Sheet> {
   }
 
   sheets
-}
-
-fn run_on(options: Str, sheets: [Sheet]) -> CommandResult {
-  for at, page in sheets { write_file("{at}", OldReader.write(page)) }
-  run_command("{options} {List.filled_by(sheets.size, at => "{at}").join(" ")}")
 }
 
 fn in_order(spots: [Int], numbers: [Int]) -> List<Int> {
@@ -92,9 +86,9 @@ fn Cast.references(self, pointers: [Pointer], numbers: [Int]) -> Text {
 
 // The sections are all that --proofread changes.
 fn expect_sections(sheets: [Sheet], sections: Str) {
-  plain = run_on("", sheets)
+  plain = run_on_invented("", sheets)
   stdout = plain.stdout.replace("\nLines of descent (", "{sections}\nLines of descent (")
-  expect run_on("--proofread", sheets) == CommandResult { ..plain, stdout }
+  expect run_on_invented("--proofread", sheets) == CommandResult { ..plain, stdout }
 }
 
 // Once the references are written, none is refused or suggested, and no two entries have come
@@ -102,10 +96,10 @@ fn expect_sections(sheets: [Sheet], sections: Str) {
 fn Cast.check_writing(self, pointers: [Pointer], numbers: [Int], edit rng: random.Rng) {
   invented = Invention { ..@invented, pointers: @invented.pointers + pointers }
   sheets = Cast { ..self, invented }.sheets(numbers, edit rng)
-  plain = run_on("", sheets)
+  plain = run_on_invented("", sheets)
   found = read_report(plain.stdout, plain.exit_code, invented, numbers, sheets)
   expect found.refused_count == 0
-  expect not run_on("--proofread", sheets).stdout.contains("References to write")
+  expect not run_on_invented("--proofread", sheets).stdout.contains("References to write")
   for (a, who) in found.people {
     for (b, other) in found.people {
       if who == other {
@@ -143,8 +137,6 @@ fn check_invention(shape: Shape, seed: u64) -> Rounds? {
 
   rounds
 }
-
-fn with_tool(scene: fn()) { scenarios.run(main.main, autostart: false, scene: scene) }
 
 test "an invented family is proofread as the model says, however it's numbered" (
   shape: Shape,

@@ -4,9 +4,11 @@ import ./family { Family }
 import ./reader { read_sheet }
 import ./sheet { Sheet }
 
-// Reads sheets that are written on one line each, with "; " between their entries.
+// The tests write a sheet on one line, with "; " in place of each line feed.
+pub fn text_of(written: Str) -> Text { written.replace("; ", "\n") }
+
 pub fn sheets_of(sheets: [Str]) -> List<Sheet> {
-  sheets.map(text => read_sheet(text.replace("; ", "\n")))
+  sheets.map(written => read_sheet(text_of(written)))
 }
 
 pub fn chart_of(sheets: [Str]) -> Chart { Chart.of(sheets_of(sheets)) }
