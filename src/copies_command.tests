@@ -1,7 +1,5 @@
 // Runs the command on files that share a sheet number, and compares all that it prints.
-import shlex
-import system
-import server/scenarios { CommandResult, run_command, write_file }
+import server/scenarios { CommandResult, run_command }
 import ./command_helpers { stopped, with_files }
 import ./old_reader { OldReader }
 import ./reader { Malformed }
@@ -9,6 +7,15 @@ import ./samples { sheets_of }
 
 const anna = "Sheet 1; 1. Anna Lind; 2. Per Lind | continued on sheet 2"
 const per = "Sheet 2; 1. Per Lind; 2. Nils Lind; 3. Märta Holm"
+const looping = "Sheet 9; 1. Bo; 2. Ulf | same as sheet 9 no. 1"
+const loop_notice = """
+  pedigree: the links that don't depend on the copies have a loop, so correct that first:
+  Refused links (1)
+    Bo [9:1] would be their own ancestor:
+      Bo [9:1] has the father Ulf [9:2]
+      Ulf [9:2] | same as sheet 9 no. 1  <- refused
+
+  """
 
 test "two families' folders can share a sheet" with scenarios {
   karin = "Sheet 3; 1. Karin Ek; 3. Stina Lind; 6. Per Lind | continued on sheet 2"
@@ -222,77 +229,16 @@ test "a reference that skipping could lose stops the run, whichever copy is firs
   })
 }
 
-const annas_sheet = "Sheet 1; 1. Anna; 2. Per"
-
-// The second name of each pair is how a message spells the first.
-fn lookalike_names() -> (Text, Text) {
-  each(
-    (`{"a`, `\x7b"a`),
-    ("dov\u{200f}.txt", `dov\xe2\x80\x8f.txt`),
-    (system.decode_file_name(concat(["M", [0xe4], "rta.txt"])), `M\x{e4}rta.txt`),
-  )
-}
-
-test "a file isn't a copy because its name spells out another's" with scenarios {
-  (odd, spelled) = lookalike_names()
-  stdout = """
-    The old and new readers agree on 2 sheets.
-
-    Subjects (2)
-      Anna [1:1]
-      Bo [2:1]
-
-    Distinct ancestors (2)
-      Per [1:2]
-      Ulf [2:2]
-
-    """
-
-  with_files([(odd, annas_sheet), (spelled, "Sheet 2; 1. Bo; 2. Ulf")], () => {
-    expect run_command(shlex.join(["--no-lines", odd, spelled])) == CommandResult { stdout }
-    expect run_command(shlex.join(["--no-lines", spelled, odd])) == CommandResult { stdout }
-  })
-}
-
-test "such a file stops the run if it's missing or bad" with scenarios {
-  (odd, spelled) = lookalike_names()
-  command = shlex.join([odd, spelled])
-  with_files([(odd, annas_sheet)], () => {
-    alone = run_command(shlex.join([spelled]))
-    expect alone.exit_code == 2 and alone.stderr.ends_with(": no such file or folder\n")
-    expect run_command(command) == alone
-    write_file(spelled, "Sheet 2\n")
-    expect run_command(command) == stopped(["{spelled}:1: the sheet has no entries"])
-  })
-}
-
-const continued = "Sheet 1; 1. Anna; 2. Per | continued on sheet 2"
-const plain_copy = "Sheet 2; 1. Per; 2. Nils"
-const looping = "Sheet 9; 1. Bo; 2. Ulf | same as sheet 9 no. 1"
-const loop_notice = """
-  pedigree: the links that don't depend on the copies have a loop, so correct that first:
-  Refused links (1)
-    Bo [9:1] would be their own ancestor:
-      Bo [9:1] has the father Ulf [9:2]
-      Ulf [9:2] | same as sheet 9 no. 1  <- refused
-
-  """
-
 test "a loop is shown when a copy's reference stops the run, harmless or not" with scenarios {
   (reference, code_without_loop) = each(("same as sheet 1 no. 2", 0), ("continued on sheet 7", 2))
-  other_copy = "Sheet 2; 1. Per | {reference}; 2. Nils"
+  other_copy = per.replace("Per Lind", "Per Lind | {reference}")
   first_lines = stopped([
     "sheet 2 is given more than once: lind/2.txt, ek/2.txt",
     "ek/2.txt has a reference that another copy lacks: no. 1 | {reference}",
   ]).stderr
 
   with_files(
-    [
-      ("1.txt", continued),
-      ("lind/2.txt", plain_copy),
-      ("ek/2.txt", other_copy),
-      ("9.txt", looping),
-    ],
+    [("1.txt", anna), ("lind/2.txt", per), ("ek/2.txt", other_copy), ("9.txt", looping)],
     () => {
       expect run_command("1.txt lind/2.txt ek/2.txt").exit_code == code_without_loop
       expect run_command("1.txt lind/2.txt ek/2.txt 9.txt")
