@@ -1,6 +1,6 @@
 // Runs the command on files that share a sheet number, and compares all that it prints.
 import server/scenarios { CommandResult, run_command }
-import ./command_helpers { stopped, with_files }
+import ./command_helpers { expect_report, stopped, with_files }
 import ./old_reader { OldReader }
 import ./reader { Malformed }
 import ./samples { sheets_of }
@@ -260,5 +260,61 @@ test "files aren't copies if their names for someone only look the same" with sc
     each(("Per Ek", "Per\tEk"), ("Per", "Per\u{200f}"), ("M\u{e4}rta", "Ma\u{308}rta"))
   with_files([("a", "Sheet 1; 1. {name}"), ("b", "Sheet 1; 1. {other}")], () => {
     expect run_command("a b") == stopped(["sheet 1 is given more than once: a, b"])
+  })
+}
+
+test "each family's copy may point back to the entry that it continues" with scenarios {
+  sheets = [
+    "Sheet 1; 1. Anna; 2. Per | continued on sheet 2",
+    "Sheet 2; 1. Per | same as sheet 1 no. 2; 2. Nils",
+    "Sheet 2; 1. Per | same as sheet 3 no. 2; 2. Nils",
+    "Sheet 3; 1. Karin; 2. Per | continued on sheet 2",
+  ]
+
+  expect_report("--no-lines", sheets, 0, """
+    The old and new readers agree on 3 sheets.
+    Skipped 1 copy.
+
+    Subjects (2)
+      Anna [1:1]
+      Karin [3:1]
+
+    Distinct ancestors (2)
+      Per [1:2], on 2 lines
+        also Per [2:1]
+        also Per [3:2]
+      Nils [2:2], on 2 lines
+
+    """)
+}
+
+test "a link that only the first copy has stops the run too" with scenarios {
+  given = [
+    ("ek/2.txt", "Sheet 2; 1. Per; 2. Nils | continued on sheet 5"),
+    ("ek/5.txt", "Sheet 5; 1. Nils; 2. Olof"),
+    ("lind/2.txt", "Sheet 2; 1. Per; 2. Nils"),
+  ]
+
+  with_files(given, () => {
+    expect run_command("ek/2.txt ek/5.txt lind/2.txt") == stopped([
+      "sheet 2 is given more than once: ek/2.txt, lind/2.txt",
+      "ek/2.txt has a reference that another copy lacks: no. 2 | continued on sheet 5",
+    ])
+  })
+}
+
+test "files that differ are named before an earlier sheet's references" with scenarios {
+  given = [
+    ("ek/2.txt", "Sheet 2; 1. Per; 2. Nils | continued on sheet 5"),
+    ("lind/2.txt", "Sheet 2; 1. Per; 2. Nils"),
+    ("a.txt", "Sheet 1; 1. Anna Lind"),
+    ("b.txt", "Sheet 1; 1. Anna\tLind"),
+    ("c.txt", "Sheet 3; 1. Karin"),
+    ("d.txt", "Sheet 3; 1. ?"),
+  ]
+
+  with_files(given, () => {
+    expect run_command("c.txt ek/2.txt lind/2.txt a.txt a.txt d.txt b.txt")
+      == stopped(["sheet 1 is given more than once: a.txt, a.txt, b.txt"])
   })
 }

@@ -83,3 +83,24 @@ test "a reader that goes away ends the tool with 141" with scenarios {
     expect process.wait_for_exit(1m) == 141
   })
 }
+
+test "bad files are named before files that differ, each with its line" with scenarios {
+  given = [
+    ("a.txt", "Sheet 1; 1. Anna"),
+    ("b.txt", "Sheet 1; 1. Karin"),
+    ("gap.txt", "Sheet 2; 1. Per; 4. Nils"),
+    ("see.txt", "Sheet 3; 1. Per | see sheet 2"),
+    ("twice.txt", "Sheet 4; 1. Per; 01. Per"),
+    ("long.txt", "Sheet 1000000000000000000; 1. Per"),
+  ]
+
+  with_files(given, () => {
+    expect run_command("a.txt b.txt gap.txt absent.txt see.txt twice.txt long.txt") == stopped([
+      "gap.txt:3: this person's child, who has half the number, isn't on the sheet",
+      "absent.txt: no such file or folder",
+      "see.txt:2: expected 'continued on sheet N' or 'same as sheet N no. M' after the |",
+      "twice.txt:3: an earlier entry has this number",
+      "long.txt:1: expected a heading such as 'Sheet 1'",
+    ])
+  })
+}

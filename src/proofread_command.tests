@@ -391,3 +391,41 @@ test "nothing is suggested while a link is refused" with scenarios {
 
     """)
 }
+
+test "a tab is a space to proofreading, but an accent's form or a mark counts" with scenarios {
+  sheets = [
+    "Sheet 1; 1. Märta; 2. Per\tLind; 3. Brita\u{200f}",
+    "Sheet 2; 1. Ma\u{308}rta | same as sheet 1 no. 1; 2. per lind; 3. Brita",
+  ]
+
+  expect_report("--proofread --no-lines", sheets, 1, """
+    The old and new readers agree on 2 sheets.
+
+    Subjects (1)
+      Märta [1:1]
+        also Ma\u{308}rta [2:1]
+
+    Distinct ancestors (4)
+      Per Lind [1:2]
+      Brita\u{200f} [1:3]
+      per lind [2:2]
+      Brita [2:3]
+
+    Conflicting parent claims (2)
+      Märta [1:1] has different fathers:
+        Märta [1:1] has the father Per Lind [1:2]
+        Ma\u{308}rta [2:1] has the father per lind [2:2]
+      Märta [1:1] has different mothers:
+        Märta [1:1] has the mother Brita\u{200f} [1:3]
+        Ma\u{308}rta [2:1] has the mother Brita [2:3]
+
+    People with different names (1)
+      Märta [1:1]
+        also Ma\u{308}rta [2:1]
+
+    References to write (1)
+      per lind [2:2] | same as sheet 1 no. 2
+        which is Per Lind [1:2]
+
+    """)
+}

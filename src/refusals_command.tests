@@ -313,3 +313,38 @@ test "a mistake that one entry repeats is one link, in one loop" with scenarios 
 
     """)
 }
+
+test "where loops overlap, these are the ones shown, in this order" with scenarios {
+  sheets = [
+    "Sheet 1; 1. Anna | same as sheet 2 no. 6; 3. Karin; 7. Stina",
+    "Sheet 2; 1. Anna | same as sheet 1 no. 1; 3. Karin | same as sheet 1 no. 1; "
+      + "6. Per | same as sheet 1 no. 7 | same as sheet 1 no. 1",
+  ]
+
+  expect_report("--no-lines", sheets, 1, """
+    The old and new readers agree on 2 sheets.
+
+    Subjects (2)
+      Anna [1:1]
+      Anna [2:1]
+
+    Distinct ancestors (4)
+      Karin [1:3]
+      Stina [1:7]
+      Karin [2:3]
+      Per [2:6]
+
+    Refused links (4)
+      Anna [2:1] would be their own ancestor:
+        Anna [2:1] has the mother Karin [2:3]
+        Karin [2:3] | same as sheet 1 no. 1  <- refused
+        Anna [2:1] | same as sheet 1 no. 1  <- refused
+      Anna [1:1] would be their own ancestor:
+        Anna [1:1] has the mother Karin [1:3]
+        Karin [1:3] has the mother Stina [1:7]
+        Per [2:6] | same as sheet 1 no. 7  <- refused
+        Anna [1:1] | same as sheet 2 no. 6  <- refused
+        Per [2:6] | same as sheet 1 no. 1  <- refused
+
+    """)
+}
