@@ -1,6 +1,8 @@
 // Lays all the sheets' entries out in one list, and looks up what their numbers and references
 // point to. Nobody is merged yet.
-import ./sheet { Entry, Place, Reference, Sheet, child_number, has_each_number_once }
+import ./sheet {
+  Entry, Place, Reference, Sheet, child_number, has_each_number_once, has_each_sheet_once,
+}
 
 // One entry of one sheet. Other modules name a slot by its index in the chart.
 pub data Slot { place: Place, name: Text, references: List<Reference> }
@@ -57,12 +59,6 @@ spec fn is_slot_of(slot: Slot, page: Sheet, entry: Entry) -> Bool {
     and slot.place.number == entry.number
     and slot.name == entry.name
     and slot.references == entry.references
-}
-
-spec fn has_each_sheet_once(sheets: [Sheet]) -> Bool {
-  every later in 0..sheets.size {
-    every earlier in 0..later { sheets[earlier].number != sheets[later].number }
-  }
 }
 
 // A father has twice the child's number, and a mother the next number, on the child's sheet.
@@ -144,23 +140,12 @@ pub proof fn is_stated(chart: Chart, up: Parentage) {
   claim chart.parentages.has(up)
 }
 
-pub data RepeatedSheet { number: Int }
-
 // Each sheet has to be one that a reader accepted.
 pub fn Chart.of(sheets: [Sheet]) -> Chart {
+  proved require has_each_sheet_once(sheets)
   proved require every page in sheets { has_each_number_once(page.entries) }
 
-  claim succeeds == has_each_sheet_once(sheets)
-  claim if succeeds { holds_the_entries(result.slots, sheets) }
-
-  var numbers = Set<Int>()
-  for at, page in sheets {
-    invariant every number in numbers {
-      any earlier in 0..at { sheets[earlier].number == number }
-    }
-
-    if not numbers.add(page.number) { fail RepeatedSheet { number: page.number } }
-  }
+  claim holds_the_entries(result.slots, sheets)
 
   slots = slots_of(sheets)
   index = index_by_place(slots)

@@ -41,5 +41,3 @@ test "a reference to a missing sheet or number is a loose end" {
   expect found.links.is_empty()
   expect found.loose_ends.map(end => "{end.reference.target()}") == ["2:1", "1:2"]
 }
-
-expect chart_of(["Sheet 4; 1. A", "Sheet 4; 1. B"]) fails RepeatedSheet { number: 4 }

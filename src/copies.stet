@@ -1,5 +1,18 @@
-// Leaves out the further copies of a sheet. Copies list the same people, whatever their references.
-import ./sheet { Number, Sheet }
+// Settles the files that share a sheet number. They're copies if they list the same people,
+// whatever their references, and then only the first is used.
+//
+// Two things stop the run, and they're looked for in this order:
+// 1. A sheet's files aren't all copies.
+// 2. Copies have different references, and skipping one could lose a link, or let the order of the
+//    files decide who is related. The part doubts finds such a reference.
+part doubts
+
+import ./chart { Chart }
+import ./family { Family }
+import ./sheet { Entry, Number, Place, Reference, Sheet, has_each_number_once, has_each_sheet_once }
+
+// The sheet with this number has files that aren't copies.
+pub data FilesDiffer { number: Number }
 
 pub spec fn are_copies(a: Sheet, b: Sheet) -> Bool {
   a.number == b.number and has_everyone_on(a, b) and has_everyone_on(b, a)
@@ -20,29 +33,42 @@ spec fn files_differ(sheets: [Sheet], number: Int) -> Bool {
   }
 }
 
-// Of the first `count` files, those that are their sheet's first, or whose sheet's files differ.
-spec fn kept_of(sheets: [Sheet], count: Int) -> [Sheet] {
+// Of the first `count` files, those that are their sheet's first.
+spec fn firsts_of(sheets: [Sheet], count: Int) -> [Sheet] {
   page = sheets.get(count - 1) else return []
   is_first = every earlier in 0..count - 1 { sheets[earlier].number != page.number }
-  kept_of(sheets, count - 1)
-    + if is_first or files_differ(sheets, page.number) { [page] } else { [] }
+  firsts_of(sheets, count - 1) + if is_first { [page] } else { [] }
 }
 
-// Keeps just the first copy of each sheet. If a sheet's files aren't all copies, it keeps them all.
-pub fn without_copies(sheets: [Sheet]) -> List<Sheet> {
-  claim result == kept_of(sheets, sheets.size)
+// Nobody is lost or renamed by using these in place of the given sheets, and no sheet is made up.
+spec fn stand_for(used: [Sheet], given: [Sheet]) -> Bool {
+  (every page in given {
+    any kept in used { are_copies(kept, page) }
+  }) and every kept in used { given.has(kept) }
+}
 
-  // Nobody is lost or renamed by skipping, and no sheet is made up.
-  claim every page in sheets {
-    any kept in result { are_copies(kept, page) }
-  }
+// Returns the sheets to use, or fails with FilesDiffer or a Doubt.
+pub fn settle_copies(given: [Sheet]) -> List<Sheet> {
+  proved require every page in given { has_each_number_once(page.entries) }
 
-  claim every kept in result { sheets.has(kept) }
+  claim (fails FilesDiffer) == any page in given { files_differ(given, page.number) }
+  claim if has_each_sheet_once(given) { succeeds }
+  claim if succeeds { result == firsts_of(given, given.size) }
+  claim if succeeds { stand_for(result, given) and has_each_sheet_once(result) }
 
-  // Copies never leave a sheet given twice.
-  claim repeats_only_differing(result, sheets)
+  if differing_sheet(given) is some(number) { fail FilesDiffer { number } }
+  used = first_copies(given)
+  if doubtful_reference(given, used) is some(doubt) { fail doubt }
+  used
+}
 
-  differing = differing_numbers(sheets)
+fn first_copies(sheets: [Sheet]) -> List<Sheet> {
+  proved require every page in sheets { not files_differ(sheets, page.number) }
+
+  claim result == firsts_of(sheets, sheets.size)
+  claim stand_for(result, sheets) and has_each_sheet_once(result)
+  claim if has_each_sheet_once(sheets) { result.size == sheets.size }
+
   var used = List<Sheet>(), seen = Set<Number>()
   for at, page in sheets {
     invariant every number in seen {
@@ -51,18 +77,24 @@ pub fn without_copies(sheets: [Sheet]) -> List<Sheet> {
 
     invariant every kept in used { sheets.has(kept) and seen.has(kept.number) }
 
-    if seen.add(page.number) or differing.has(page.number) { used.push(page) }
+    if seen.add(page.number) { used.push(page) }
   }
 
   used
 }
 
-spec fn repeats_only_differing(used: [Sheet], sheets: [Sheet]) -> Bool {
-  every later, page in used {
-    every earlier in 0..later {
-      used[earlier].number != page.number or files_differ(sheets, page.number)
-    }
+// Of the sheets whose files aren't all copies, returns the first to be given a second time.
+fn differing_sheet(sheets: [Sheet]) -> Number? {
+  claim (result is none) == every page in sheets { not files_differ(sheets, page.number) }
+  claim if result is some(number) { files_differ(sheets, number) }
+
+  differing = differing_numbers(sheets)
+  var seen = Set<Number>()
+  for page in sheets {
+    if differing.has(page.number) and not seen.add(page.number) { return page.number }
   }
+
+  none
 }
 
 fn differing_numbers(sheets: [Sheet]) -> Set<Number> {

@@ -9,12 +9,17 @@ test "the copy that's named first is kept, in whatever order the others have the
     "Sheet 2; 1. Per | continued on sheet 1; 2. Nils",
   ])
 
-  expect without_copies(given) == given[..2]
+  expect differing_sheet(given) is none and first_copies(given) == given[..2]
 }
 
-test "a sheet with another number, name or entry isn't a copy" {
+test "a sheet with another number isn't a copy" {
+  given = sheets_of(["Sheet 2; 1. Per Lind; 2. Nils", "Sheet 3; 1. Per Lind; 2. Nils"])
+  expect settle_copies(given) == given
+  expect settle_copies(given.reversed()) == given.reversed()
+}
+
+test "nor is one with another name or entry" {
   other = each(
-    "Sheet 3; 1. Per Lind; 2. Nils",
     "Sheet 2; 1. Per LIND; 2. Nils",
     "Sheet 2; 1. Per  Lind; 2. Nils",
     "Sheet 2; 1. Per Lind, b. 1790; 2. Nils",
@@ -26,11 +31,11 @@ test "a sheet with another number, name or entry isn't a copy" {
   )
 
   given = sheets_of(["Sheet 2; 1. Per Lind; 2. Nils", other])
-  expect without_copies(given) == given
-  expect without_copies(given.reversed()) == given.reversed()
+  expect settle_copies(given) fails FilesDiffer { number: 2 }
+  expect settle_copies(given.reversed()) fails FilesDiffer { number: 2 }
 }
 
-test "one file that differs keeps all of its sheet's, and no other sheet's" {
+test "one file that differs is found among copies, and only its sheet is named" {
   given = sheets_of([
     "Sheet 1; 1. Anna",
     "Sheet 2; 1. Per",
@@ -40,5 +45,8 @@ test "one file that differs keeps all of its sheet's, and no other sheet's" {
     "Sheet 1; 1. Anna",
   ])
 
-  expect without_copies(given) == given[..5]
+  expect settle_copies(given) fails FilesDiffer { number: 2 }
+  expect settle_copies([given[0], given[5]] + given[1..5]) fails FilesDiffer { number: 2 }
 }
+
+expect settle_copies(sheets_of(["Sheet 4; 1. A", "Sheet 4; 1. B"])) fails FilesDiffer { number: 4 }

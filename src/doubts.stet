@@ -1,8 +1,5 @@
-// Finds a reference that makes it matter which copy of a sheet is used. Copies may have different
-// references, but skipping one mustn't lose a link, or let the files' order decide who is related.
-import ./chart { Chart }
-import ./family { Family }
-import ./sheet { Entry, Number, Place, Reference, Sheet, has_each_number_once }
+// Finds a reference that makes it matter which copy of a sheet is used.
+part of copies
 
 // A reference, and where it's written. `file` is a position among all the sheets that were given.
 pub data Mention { file: Size, from: Place, reference: Reference }
@@ -20,10 +17,11 @@ fn link_key(from: Place, reference: Reference) -> LinkKey {
   }
 }
 
-// `used` has one copy of each of the given sheets. A link that only some choices of copies have is
-// harmless if the links that they all have join its ends, and none of those is refused. Then every
-// choice has the same people and no loop. With a loop, even such a link could shift the blame.
-pub fn doubtful_reference(given: [Sheet], used: [Sheet]) -> Doubt? {
+// A link that only some choices of copies have is harmless if the sure links, which they all have,
+// join its ends, and none of those is refused. Then every choice has the same people and no loop.
+// With a loop, even such a link could shift the blame.
+fn doubtful_reference(given: [Sheet], used: [Sheet]) -> Doubt? {
+  proved require stand_for(used, given) and has_each_sheet_once(used)
   proved require every page in used { has_each_number_once(page.entries) }
 
   if given.size == used.size { return none }
@@ -33,11 +31,7 @@ pub fn doubtful_reference(given: [Sheet], used: [Sheet]) -> Doubt? {
   unsure = mentions.filter(mention => not sure.has(link_key(mention.from, mention.reference)))
   first_unsure = try unsure.first()
 
-  shared = Chart.of(used.map(page => with_only(page, sure))) catch _ {
-    panic("only one copy of each sheet is used")
-  }
-
-  joined = Family.join(shared)
+  joined = Family.join(Chart.of(used.map(page => with_only(page, sure))))
   var person_at = Map<Place, Size>()
   for at, slot in joined.chart.slots { person_at[slot.place] = joined.person_of[at] }
   unjoined = unsure.first_where(mention => {

@@ -1,16 +1,17 @@
-import ./copies { without_copies }
 import ./samples { sheets_of }
+
+fn doubt_about(given: [Sheet]) -> Mention? {
+  _ = settle_copies(given) catch Doubt(doubt) { return doubt.mention }
+  none
+}
 
 // Whether there's a doubt mustn't depend on the order of the files, so this tries them backwards
 // too.
 fn doubt_in(texts: [Str]) -> Text? {
   given = sheets_of(texts)
-  found = doubtful_reference(given, without_copies(given))
-  backwards = doubtful_reference(given.reversed(), without_copies(given.reversed()))
-  expect (backwards is none) == (found is none)
-  found
-    .map(doubt => doubt.mention)
-    .map(mention => "file {mention.file}: {mention.from} | {mention.reference}")
+  found = doubt_about(given)
+  expect (doubt_about(given.reversed()) is none) == (found is none)
+  found.map(mention => "file {mention.file}: {mention.from} | {mention.reference}")
 }
 
 test "a link that only one copy has is in doubt" {

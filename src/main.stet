@@ -6,8 +6,7 @@ import io
 import system
 import ./chart { Chart }
 import ./comparison { Disagreement, read_with_both }
-import ./copies { without_copies }
-import ./doubts { doubtful_reference }
+import ./copies { Doubt, FilesDiffer, settle_copies }
 import ./family { Family }
 import ./promises { is_clean }
 import ./reader { Malformed }
@@ -105,22 +104,24 @@ fn read_sheets(files: [cli.File]) -> List<Sheet> {
 // Returns the chart, and the number of files that were skipped as copies.
 fn read_chart(files: [cli.File]) -> (Chart, Int) {
   sheets = read_sheets(files)
-  used = without_copies(sheets)
-  laid_out = Chart.of(used) catch repeated {
-    complain_of_repeat(repeated.number, files, sheets)
+  used = settle_copies(sheets) catch e {
+    match e {
+      FilesDiffer(differing) => complain_of_repeat(differing.number, files, sheets)
+      Doubt(doubt) => complain_of_doubt(doubt, files, sheets)
+    }
+
     fail Outcome.bad_file
   }
 
-  if doubtful_reference(sheets, used) is some(doubt) {
-    mention = doubt.mention
-    complain_of_repeat(mention.from.sheet, files, sheets)
-    written = "no. {mention.from.number} | {mention.reference}"
-    complain("{files[mention.file]} has a reference that another copy lacks: {written}")
-    if not doubt.sure_family.refused.is_empty() { complain_of_loops(doubt.sure_family) }
-    fail Outcome.bad_file
-  }
+  (Chart.of(used), sheets.size - used.size)
+}
 
-  (laid_out, sheets.size - used.size)
+fn complain_of_doubt(doubt: Doubt, files: [cli.File], sheets: [Sheet]) {
+  mention = doubt.mention
+  complain_of_repeat(mention.from.sheet, files, sheets)
+  written = "no. {mention.from.number} | {mention.reference}"
+  complain("{files[mention.file]} has a reference that another copy lacks: {written}")
+  if not doubt.sure_family.refused.is_empty() { complain_of_loops(doubt.sure_family) }
 }
 
 fn complain_of_repeat(number: Int, files: [cli.File], sheets: [Sheet]) {

@@ -38,6 +38,12 @@ pub spec fn has_each_number_once(entries: [Entry]) -> Bool {
   }
 }
 
+pub spec fn has_each_sheet_once(sheets: [Sheet]) -> Bool {
+  every later in 0..sheets.size {
+    every earlier in 0..later { sheets[earlier].number != sheets[later].number }
+  }
+}
+
 // Returns the number of the person whose parent this is. No. 1 has no child on its sheet.
 pub fn child_number(parent: Number) -> Number? {
   claim (result is none) == (parent == 1)
