@@ -10,7 +10,7 @@ import ./copies { Doubt, FilesDiffer, settle_copies }
 import ./family { Family }
 import ./promises { is_clean }
 import ./reader { Malformed }
-import ./report { Report }
+import ./report { Report, refusals_alone }
 import ./sheet { Sheet, has_each_number_once }
 import ./showing { shows, shows_itself }
 
@@ -138,7 +138,7 @@ fn complain_of_loops(sure_family: Family) {
 
   // A report's text is already safe to print, and has to look the same here, so it isn't escaped.
   // If the write fails, there's nowhere left to say so.
-  _ = Stderr.write(Report.of(sure_family).refusals().trim_prefix("\n"))
+  _ = Stderr.write(refusals_alone(sure_family))
 }
 
 fn run(options: Options) -> Outcome {

@@ -19,8 +19,11 @@ pub type Report {
 }
 
 pub fn Report.of(joined: Family) -> Report {
-  labels = joined.chart.slots.map(slot => "{printable(slot.name)} [{slot.place}]")
-  Report { joined, descent: Descent.of(joined), labels }
+  Report { joined, descent: Descent.of(joined), labels: labels_of(joined) }
+}
+
+fn labels_of(joined: Family) -> List<Text> {
+  joined.chart.slots.map(slot => "{printable(slot.name)} [{slot.place}]")
 }
 
 // A name can't control the terminal. The marks that right-to-left names need are kept, unlike the
@@ -38,7 +41,9 @@ fn printable(name: Str) -> Text {
   text
 }
 
-fn heading(title: Str, count: Int) -> Text { "\n{title} ({count})\n" }
+fn heading(title: Str, count: Int) -> Text { "\n" + title_row(title, count) }
+
+fn title_row(title: Str, count: Int) -> Text { "{title} ({count})\n" }
 
 // For each person, a row for each entry but their first.
 fn Report.other_entries(self) -> List<Text> {
@@ -126,58 +131,66 @@ fn Report.rivalry(self, group: [Parentage]) -> Text {
     == rivalry(@labels, @joined.person_of[group[0].child], group[0].role is :father, group)
 
   tie = @joined.between_people(group[0])
-  "  {@labels[tie.child]} has different {tie.role.name}s:\n{@statements(group)}"
+  "  {@labels[tie.child]} has different {tie.role.name}s:\n{statement_rows(@labels, group)}"
 }
 
 fn Report.mix_up(self, group: [Parentage]) -> Text {
   claim result == mix_up(@labels, @joined.person_of[group[0].parent], group)
 
   tie = @joined.between_people(group[0])
-  "  {@labels[tie.parent]} is both a father and a mother:\n{@statements(group)}"
+  "  {@labels[tie.parent]} is both a father and a mother:\n{statement_rows(@labels, group)}"
 }
 
-fn Report.statements(self, parentages: [Parentage]) -> Text {
-  claim result == parentages.flat_map(up => statement(@labels, up))
+fn statement_rows(labels: [Text], parentages: [Parentage]) -> Text {
+  claim result == parentages.flat_map(up => statement(labels, up))
 
   var text = ""
   for up in parentages {
-    text.add("    {@labels[up.child]} has the {up.role.name} {@labels[up.parent]}\n")
+    text.add("    {labels[up.child]} has the {up.role.name} {labels[up.parent]}\n")
   }
 
   text
 }
 
-pub fn Report.refusals(self) -> Text {
+fn Report.refusals(self) -> Text {
   claim shows_refusals(result, @joined, @labels)
   claim result.is_empty() == @joined.refused.is_empty()
 
-  if @joined.refused.is_empty() { return "" }
-  stories = @joined.loops.map(found => @story(found))
-  text = heading("Refused links", @joined.refused.size) + stories.join("")
+  if @joined.refused.is_empty() { "" } else { "\n" + refusal_rows(@joined, @labels) }
+}
+
+// The refused links by themselves, for a run that stops with no report.
+pub fn refusals_alone(joined: Family) -> Text { refusal_rows(joined, labels_of(joined)) }
+
+fn refusal_rows(joined: Family, labels: [Text]) -> Text {
+  claim shows_refusals(result, joined, labels)
+
+  stories = joined.loops.map(found => loop_rows(joined, labels, found))
+  text = title_row("Refused links", joined.refused.size) + stories.join("")
   proof join_shows(stories)
 
   text
 }
 
-fn Report.story(self, found: Loop) -> Text {
-  claim result == story(@joined, @labels, found)
+fn loop_rows(joined: Family, labels: [Text], found: Loop) -> Text {
+  claim result == story(joined, labels, found)
 
   var steps = ""
-  for move in found.moves { steps.add(@step(move)) }
-  "  {@labels[found.stops[0]]} would be their own ancestor:\n{steps}"
+  for move in found.moves { steps.add(move_rows(joined, labels, move)) }
+  "  {labels[found.stops[0]]} would be their own ancestor:\n{steps}"
 }
 
-fn Report.step(self, move: Move) -> Text {
-  claim result == step(@joined, @labels, move)
+fn move_rows(joined: Family, labels: [Text], move: Move) -> Text {
+  claim result == step(joined, labels, move)
 
   match move {
-    :climb(up) => @statements([up])
+    :climb(up) => statement_rows(labels, [up])
     :cross(index) => {
-      link = @joined.chart.links[index]
-      verdict = if @joined.refused.has(index) { "  <- refused" } else { "" }
-      row = "    {@labels[link.from]} | {link.reference}{verdict}\n"
+      link = joined.chart.links[index]
+      verdict = if joined.refused.has(index) { "  <- refused" } else { "" }
+      row = "    {labels[link.from]} | {link.reference}{verdict}\n"
       reply = link.reply else return row
-      "{row}    {@labels[link.to]} | {reply}{verdict}\n"
+      "{row}    {labels[link.to]} | {reply}{verdict}\n"
     }
   }
 }
