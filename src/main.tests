@@ -2,6 +2,7 @@
 import server/scenarios { CommandResult, run_command, start_command, write_file }
 import ./command_helpers { stopped, with_files }
 import ./old_reader { OldReader }
+import ./reader { Malformed }
 
 const files: [(Str, Str)] = [
   ("first", "Sheet 1; 1. Anna; 2. Johan | continued on sheet 2"),
@@ -73,6 +74,13 @@ test "if the readers disagree, no ancestry is printed" with scenarios {
     ran = run_command("first second gap")
     expect ran.exit_code == 3 and ran.stdout == ""
     expect ran.stderr.starts_with("pedigree: first: the readers disagree: the old reader rejected")
+  })
+}
+
+test "a disagreement sets the exit code, even after a bad file" with scenarios {
+  with_files(files, () => {
+    OldReader.read.answer_next(Malformed { line: 2, problem: :no_name })
+    expect run_command("absent first").exit_code == 3
   })
 }
 
