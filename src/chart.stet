@@ -1,7 +1,7 @@
 // Lays all the sheets' entries out in one list, and looks up what their numbers and references
 // point to. Nobody is merged yet.
 import ./sheet {
-  Entry, Place, Reference, Sheet, child_number, has_each_number_once, has_each_sheet_once,
+  Entry, LinkKey, Place, Reference, Sheet, child_number, has_each_number_once, has_each_sheet_once,
 }
 
 // One entry of one sheet. Other modules name a slot by its index in the chart.
@@ -87,7 +87,7 @@ pub spec fn is_written(slots: [Slot], link: Link) -> Bool {
       link.from < link.to
         and slots[link.to].references.has(reply)
         and names(reply, slots[link.from].place)
-        and (reply is :continued_on(_)) == (link.reference is :continued_on(_))
+        and are_of_one_kind(reply, link.reference)
     }
 }
 
@@ -99,8 +99,13 @@ pub spec fn has_each_link_once(links: [Link]) -> Bool {
 }
 
 spec fn are_alike(a: Link, b: Link) -> Bool {
-  (a.reference is :continued_on(_)) == (b.reference is :continued_on(_))
+  are_of_one_kind(a.reference, b.reference)
     and ((a.from == b.from and a.to == b.to) or (a.from == b.to and a.to == b.from))
+}
+
+// This doesn't call Reference.kind, which is part of the code that the claims check.
+spec fn are_of_one_kind(a: Reference, b: Reference) -> Bool {
+  (a is :continued_on(_)) == (b is :continued_on(_))
 }
 
 // The reference is written in its slot, and no slot has the place that it names.
@@ -216,19 +221,8 @@ fn parentages_of(slots: [Slot], index: Map<Place, Size>) -> List<Parentage> {
   parentages
 }
 
-// What makes references one link.
-type LinkKey { earlier: Size, later: Size, is_continuation: Bool }
-
-fn Link.key(self) -> LinkKey {
-  LinkKey {
-    earlier: min(@from, @to),
-    later: max(@from, @to),
-    is_continuation: @reference is :continued_on(_),
-  }
-}
-
 fn follow_references(slots: [Slot], index: Map<Place, Size>) -> (List<Link>, List<LooseEnd>) {
-  proved require is_index_of(index, slots)
+  proved require is_index_of(index, slots) and has_each_place_once(slots)
 
   claim every link in result.0 { is_written(slots, link) }
   claim has_each_link_once(result.0)
@@ -240,7 +234,9 @@ fn follow_references(slots: [Slot], index: Map<Place, Size>) -> (List<Link>, Lis
   for from, slot in slots {
     for at, reference in slot.references {
       invariant every key, link in links {
-        key == link.key() and is_written(slots, link) and link.from <= from
+        is_written(slots, link)
+          and link.from <= from
+          and key == LinkKey.of(slots[link.from].place, link.reference)
       }
 
       invariant every end in loose_ends { is_missing(slots, end) }
@@ -255,7 +251,7 @@ fn follow_references(slots: [Slot], index: Map<Place, Size>) -> (List<Link>, Lis
 
       if index.get(reference.target()) is some(to) {
         link = Link { from, to, reference }
-        edit first = links.get_or_insert(link.key(), link)
+        edit first = links.get_or_insert(LinkKey.of(slot.place, reference), link)
         if first.from != from { first.reply = reference }
       } else {
         loose_ends.push(LooseEnd { from, reference })

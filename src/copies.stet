@@ -9,7 +9,9 @@ part doubts
 
 import ./chart { Chart }
 import ./family { Family }
-import ./sheet { Entry, Number, Place, Reference, Sheet, has_each_number_once, has_each_sheet_once }
+import ./sheet {
+  Entry, LinkKey, Number, Place, Reference, Sheet, has_each_number_once, has_each_sheet_once,
+}
 
 // The sheet with this number has files that aren't copies.
 pub data FilesDiffer { number: Number }

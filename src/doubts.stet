@@ -7,16 +7,6 @@ pub data Mention { file: Size, from: Place, reference: Reference }
 // `sure_family` is what the copies that are used give with only their sure links.
 pub data Doubt { mention: Mention, sure_family: Family }
 
-// What makes references one link. The entries needn't exist.
-type LinkKey { ends: List<(Number, Number)>, is_continuation: Bool }
-
-fn link_key(from: Place, reference: Reference) -> LinkKey {
-  LinkKey {
-    ends: [from, reference.target()].map(place => (place.sheet, place.number)).sorted(),
-    is_continuation: reference is :continued_on(_),
-  }
-}
-
 // A link that only some choices of copies have is harmless if the sure links, which they all have,
 // join its ends, and none of those is refused. Then every choice has the same people and no loop.
 // With a loop, even such a link could shift the blame.
@@ -28,7 +18,7 @@ fn doubtful_reference(given: [Sheet], used: [Sheet]) -> Doubt? {
 
   mentions = mentions_in(given)
   sure = sure_links(given, mentions)
-  unsure = mentions.filter(mention => not sure.has(link_key(mention.from, mention.reference)))
+  unsure = mentions.filter(mention => not sure.has(LinkKey.of(mention.from, mention.reference)))
   first_unsure = try unsure.first()
 
   joined = Family.join(Chart.of(used.map(page => with_only(page, sure))))
@@ -64,7 +54,7 @@ fn sure_links(given: [Sheet], mentions: [Mention]) -> Set<LinkKey> {
 
   var writers = Map<(Number, LinkKey), Set<Size>>(), sure = Set<LinkKey>()
   for mention in mentions {
-    link = link_key(mention.from, mention.reference)
+    link = LinkKey.of(mention.from, mention.reference)
     edit files = writers.get_or_insert((mention.from.sheet, link), Set())
     files.add(mention.file)
     if files.size == copy_count[mention.from.sheet] { sure.add(link) }
@@ -76,7 +66,7 @@ fn sure_links(given: [Sheet], mentions: [Mention]) -> Set<LinkKey> {
 fn with_only(page: Sheet, links: Set<LinkKey>) -> Sheet {
   entries = page.entries.map(entry => {
     from = Place { sheet: page.number, number: entry.number }
-    references = entry.references.filter(reference => links.has(link_key(from, reference)))
+    references = entry.references.filter(reference => links.has(LinkKey.of(from, reference)))
     Entry { number: entry.number, name: entry.name, references }
   })
 

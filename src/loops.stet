@@ -13,6 +13,7 @@ part gates, routes
 
 import graph
 import ./chart { Chart, Parentage }
+import ./sheet { Kind }
 
 // A link is named by its index in the chart.
 pub type Move = climb(Parentage) | cross(Size)
@@ -126,9 +127,9 @@ fn search_for_loops(chart: Chart) -> List<Loop> {
   var edges = chart.parentages.map(up => Edge.of(up.child, up.parent, :climb(up)))
 
   // Continuations go first, so that a mistaken cross-reference doesn't cut off a whole sheet.
-  for is_continuation in [true, false] {
+  for kind in [Kind.continuation, :cross_reference] {
     for at, link in chart.links {
-      if (link.reference is :continued_on(_)) != is_continuation { continue }
+      if link.reference.kind() != kind { continue }
       edges.push(Edge.of(link.from, link.to, :cross(at), suspect: at))
       edges.push(Edge.of(link.to, link.from, :cross(at), suspect: at))
     }

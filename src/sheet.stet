@@ -6,6 +6,8 @@ pub type Number = Int where 1 <= it <= 999_999_999_999_999_999
 // Where an entry is written.
 pub data Place { sheet: Number, number: Number }
 
+pub Place is Ordered
+
 pub Place is Shown {
   fn text(self) -> Text { "{@sheet}:{@number}" }
 }
@@ -27,6 +29,24 @@ pub fn Reference.target(self) -> Place {
     :continued_on(page) => Place { sheet: page, number: 1 }
     :same_as(place) => place
   }
+}
+
+pub type Kind = continuation | cross_reference
+
+pub fn Reference.kind(self) -> Kind {
+  match self {
+    :continued_on(_) => :continuation
+    :same_as(_) => :cross_reference
+  }
+}
+
+// References of one kind between the same two places are one link, whichever end they're written
+// at. The chart and the rule on copies both go by this key. The entries needn't exist.
+pub data LinkKey { earlier: Place, later: Place, kind: Kind }
+
+pub fn LinkKey.of(from: Place, reference: Reference) -> LinkKey {
+  to = reference.target()
+  LinkKey { earlier: min(from, to), later: max(from, to), kind: reference.kind() }
 }
 
 pub data Entry { number: Number, name: Text, references: List<Reference> = [] }
