@@ -21,7 +21,7 @@ pub fn read_with_both(text: Str) -> Sheet {
 
   old_reading = read_with_old(text)
   new_reading = read_with_new(text)
-  if new_reading is :rejected(mistake) and mistake.problem.is_slip() { fail mistake }
+  if new_reading is :rejected(mistake) and mistake.problem.is_slip { fail mistake }
   if old_reading == new_reading {
     if new_reading is :accepted(agreed) { return agreed }
     if new_reading is :rejected(mistake) { fail mistake }

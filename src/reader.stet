@@ -1,29 +1,23 @@
 // The new reader of single sheets, which replaces the one in legacy/pedigree_sheet.py.
+part slips
+
 import ./sheet { Entry, Number, Place, Reference, Sheet, child_number, has_each_number_once }
 
 const max_digits = 18
-const space_or_tab = ascii_set(" \t")
 
-// An editor may start a new line at any of these, though the format doesn't.
-const hidden_breaks: List<Text> = ["\x0b", "\x0c", "\u{85}", "\u{2028}", "\u{2029}"]
-
-pub table Problem | message: Str {
-  no_heading      | "expected a heading such as 'Sheet 1'"
-  no_entries      | "the sheet has no entries"
-  bad_number      | "expected an entry such as '1. Anna Lind', with a number of up to 18 digits"
-  no_name         | "the entry has no name (write ? if it's unknown)"
-  bad_reference   | "expected 'continued on sheet N' or 'same as sheet N no. M' after the |"
-  repeated_number | "an earlier entry has this number"
-  no_child        | "this person's child, who has half the number, isn't on the sheet"
-  forgotten_bar   | "a reference needs a | before it"
-  carriage_return | "a carriage return is in the middle of the line"
-  digit_after_dot | "a digit follows the entry's dot, as in a date"
-  hidden_break    | "the line has a hidden line or page break"
-}
-
-// A slip is a mistake that the old reader doesn't look for.
-pub fn Problem.is_slip(self) -> Bool {
-  self is :forgotten_bar | :carriage_return | :digit_after_dot | :hidden_break
+// A slip is a mistake that the old reader doesn't look for. The part slips finds them.
+pub table Problem | is_slip: Bool | message: Str {
+  no_heading      | false         | "expected a heading such as 'Sheet 1'"
+  no_entries      | false         | "the sheet has no entries"
+  bad_number      | false         | "expected an entry such as '1. Anna Lind', with a number of up to 18 digits"
+  no_name         | false         | "the entry has no name (write ? if it's unknown)"
+  bad_reference   | false         | "expected 'continued on sheet N' or 'same as sheet N no. M' after the |"
+  repeated_number | false         | "an earlier entry has this number"
+  no_child        | false         | "this person's child, who has half the number, isn't on the sheet"
+  forgotten_bar   | true          | "a reference needs a | before it"
+  carriage_return | true          | "a carriage return is in the middle of the line"
+  digit_after_dot | true          | "a digit follows the entry's dot, as in a date"
+  hidden_break    | true          | "the line has a hidden line or page break"
 }
 
 // Why a text isn't a sheet. Lines count from 1.
@@ -105,19 +99,13 @@ fn rows_of(text: Str) -> List<Row> {
     }
   }
 
+  // `lines` also drops a byte order mark at the start of the text, as the old reader does.
   var rows = List<Row>()
   for index, line in text.lines() {
     invariant every done in text.lines()[..index] { is_unbroken(done) }
 
+    if slip_in_line(line) is some(problem) { fail Malformed { line: index + 1, problem } }
     trimmed = line.trim()
-    if trimmed.has('\r') {
-      fail Malformed { line: index + 1, problem: :carriage_return }
-    }
-
-    if hidden_breaks.any(mark => trimmed.contains(mark)) {
-      fail Malformed { line: index + 1, problem: :hidden_break }
-    }
-
     if trimmed.is_empty() or trimmed.starts_with("#") { continue }
     rows.push(Row { line: index + 1, text: trimmed })
   }
@@ -139,11 +127,10 @@ fn read_entry(text: Str) -> Entry {
 
   (digits, some(rest)) = text.cut('.') else fail Problem.bad_number
   number = read_number(digits) else fail Problem.bad_number
-  if rest.get(0) is some(next) and next.is_digit() { fail Problem.digit_after_dot }
   (padded_name, fields) = rest.cut('|')
+  if slip_in_name(padded_name) is some(problem) { fail problem }
   name = padded_name.trim()
   if name.is_empty() { fail Problem.no_name }
-  if has_reference_words(name) { fail Problem.forgotten_bar }
 
   var references = List<Reference>()
   if fields is some(written) {
@@ -153,11 +140,6 @@ fn read_entry(text: Str) -> Entry {
   }
 
   Entry { number, name, references }
-}
-
-fn has_reference_words(name: Str) -> Bool {
-  words = name.split_in(space_or_tab).filter(word => not word.is_empty()).join(" ").lower_ascii()
-  words.contains("continued on sheet") or words.contains("same as sheet")
 }
 
 fn read_reference(text: Str) -> Reference? {
