@@ -12,8 +12,8 @@ type Person { nodes: List<Size>, climbs: List<Size> = [] }
 // become gates, which splits its people, so they're looked at again. Each such loop has a mistake
 // that no earlier one had, so few mistakes make few gates, however large the family is.
 fn Tangle.gates(self) -> Set<Size> {
-  var gates = Set<Size>(), marks = List.filled(@exits.size, Mark.unseen), path = List<Person>()
-  for root in 0..@exits.size {
+  var gates = Set<Size>(), marks = List.filled(@node_count(), Mark.unseen), path = List<Person>()
+  for root in 0..@node_count() {
     while marks[root] is not :leads_to_no_loop {
       if path.is_empty() { path.push(@person_at(root, 0, gates, edit marks)) }
       top = path.size - 1

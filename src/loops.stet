@@ -8,8 +8,9 @@
 // numbers. So links are blamed only by the shape of their tangle, and ties are blamed together.
 // A blamed link isn't always refused, since other links may join its ends. Family decides that.
 //
-// The part routes finds a tangle's shortest loops, and the part gates says where to look for them.
-part gates, routes
+// The part routes finds a tangle's shortest loops, the part gates says where to look for them, and
+// the part states says what the search keeps track of.
+part gates, routes, states
 
 import graph
 import ./chart { Chart, Parentage }
@@ -152,29 +153,31 @@ fn untangle(node_count: Size, edges: [Edge]) -> List<Loop> {
   while pending.pop_front() is some(tangle) {
     found = if tangle.loop_with_culprits() is some(only) { [only] } else { tangle.shortest_loops() }
     rest = without(tangle.edges, blamed_links(found))
-    for smaller in tangles(tangle.exits.size, rest) { pending.push_back(smaller) }
+    for smaller in tangles(tangle.node_count(), rest) { pending.push_back(smaller) }
     loops.extend(found)
   }
 
   loops
 }
 
-// Its nodes are numbered from 0. `exits` has the edges that leave each, and `entries` those that
-// arrive.
-type Tangle { edges: List<Edge>, exits: List<List<Size>>, entries: List<List<Size>> }
+// Its nodes are numbered from 0. For each node, `exits` has the indexes of the edges that leave it,
+// and `arrivals` those of the edges that lead to it.
+type Tangle { edges: List<Edge>, exits: List<List<Size>>, arrivals: List<List<Size>> }
 
 fn Tangle.of(edges: [Edge]) -> Tangle {
   var numbers = Map<Size, Size>()
   for edge in edges { _ = numbers.get_or_insert(edge.from, numbers.size) }
   renumbered = edges.map(edge => Edge { ..edge, from: numbers[edge.from], to: numbers[edge.to] })
-  var exits = List.filled(numbers.size, List<Size>()), entries = exits
+  var exits = List.filled(numbers.size, List<Size>()), arrivals = exits
   for at, edge in renumbered {
     exits[edge.from].push(at)
-    entries[edge.to].push(at)
+    arrivals[edge.to].push(at)
   }
 
-  Tangle { edges: renumbered, exits, entries }
+  Tangle { edges: renumbered, exits, arrivals }
 }
+
+fn Tangle.node_count(self) -> Size { @exits.size }
 
 // Labels each node, so that two have the same label if each can reach the other.
 fn components(node_count: Size, edges: [Edge]) -> List<u32> {
@@ -193,13 +196,13 @@ fn tangles(node_count: Size, edges: [Edge]) -> List<Tangle> {
 // A culprit is a link that's on every loop of the tangle, as a single mistake is.
 fn Tangle.is_culprit(self, link: Size) -> Bool {
   rest = @edges.filter(edge => edge.suspect != link)
-  label = components(@exits.size, rest)
+  label = components(@node_count(), rest)
   not rest.any(edge => edge.move is :climb(_) and label[edge.from] == label[edge.to])
 }
 
 // Returns a loop that blames just the culprits, if there are any.
 fn Tangle.loop_with_culprits(self) -> Loop? {
-  var search = graph.Search.new(2 * @exits.size)
+  var search = @new_search()
   any_suspect = @edges.first_where(edge => edge.suspect is not none)
     else panic("what has been kept makes no loop")
   suspects = Set.of(@route_from(edit search, any_suspect).filter_map(edge => edge.suspect))

@@ -117,7 +117,7 @@ test "every loop crosses a gate" (drawn: List<(u8, u8, Bool)>) {
   }
 
   for tangle in tangles(32, edges) {
-    expect tangles(tangle.exits.size, without(tangle.edges, tangle.gates())).is_empty()
+    expect tangles(tangle.node_count(), without(tangle.edges, tangle.gates())).is_empty()
   }
 }
 

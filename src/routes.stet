@@ -13,7 +13,7 @@ fn Tangle.shortest_loops(self) -> List<Loop> {
   if as_written.size == 1 or as_written.size == blamed.size { return as_written }
 
   edges = @edges.filter(edge => edge.suspect is none or edge.crosses_any(blamed))
-  by_ends = tangles(@exits.size, edges.sorted_by(edge => edge.slots))
+  by_ends = tangles(@node_count(), edges.sorted_by(edge => edge.slots))
     .flat_map(tangle => tangle.covering_loops())
   if by_ends.size == as_written.size { as_written } else { by_ends }
 }
@@ -21,7 +21,7 @@ fn Tangle.shortest_loops(self) -> List<Loop> {
 // Returns loops of the least length, which between them blame each link that's on any such loop.
 // A shortest loop has no detour, so a link that only leads into it is left alone.
 fn Tangle.covering_loops(self) -> List<Loop> {
-  var search = graph.Search.new(2 * @exits.size)
+  var search = @new_search()
   var routes = Routes { route_of: List.filled(@edges.size, none) }
   (least, starts) = @best_starts(edit search)
   for first in starts { @add_routes(edit search, first, least, edit routes) }
@@ -88,11 +88,11 @@ fn Tangle.add_routes(
   edit routes: Routes,
 ) {
   _ = @explore(edit search, @edges[first], least)
-  end = state(@edges[first].from, true)
+  end = @edges[first].loop_end()
   if not routes.covers(first) { routes.add([first] + way_to(search, end)) }
 
-  var onward = Map<Size, Hop>()  // for each state that the walk has met, its next hop to the end
-  var pending: List<Size> = [end]
+  var onward = Map<State, Hop>()  // for each state that the walk has met, its next hop to the end
+  var pending: List<State> = [end]
   while pending.pop() is some(reached) {
     for hop in @last_hops(search, reached) {
       if @edges[hop.edge].suspect is not none and not routes.covers(hop.edge) {
@@ -108,17 +108,17 @@ fn Tangle.add_routes(
 }
 
 // An edge that leads from one state to another.
-type Hop { from: Size, edge: Size, to: Size }
+type Hop { from: State, edge: Size, to: State }
 
 // Returns the last hop of every shortest way to a state. The search itself keeps only one.
-fn Tangle.last_hops(self, search: graph.Search, to: Size) -> List<Hop> {
+fn Tangle.last_hops(self, search: graph.Search, to: State) -> List<Hop> {
   var hops = List<Hop>()
-  for at in @entries[to / 2] {
+  for at in @arrivals[to.node] {
     edge = @edges[at]
     for has_climbed in [false, true] {
-      from = state(edge.from, has_climbed)
-      length = search.paths.cost(from) else continue
-      if edge.state_after(from) == to and length + edge.length() == search.paths.cost(to) {
+      from = State { node: edge.from, has_climbed }
+      length = search.paths.cost(from.number()) else continue
+      if edge.state_after(from) == to and length + edge.length() == search.paths.cost(to.number()) {
         hops.push(Hop { from, edge: at, to })
       }
     }
@@ -127,12 +127,12 @@ fn Tangle.last_hops(self, search: graph.Search, to: Size) -> List<Hop> {
   hops
 }
 
-fn way_to(search: graph.Search, reached: Size) -> List<Size> {
-  path = search.paths.path(reached) else panic("the search has reached it")
+fn way_to(search: graph.Search, reached: State) -> List<Size> {
+  path = search.paths.path(reached.number()) else panic("the search has reached it")
   path.edges.map(at => Size(at))
 }
 
-fn way_on(onward: Map<Size, Hop>, first: Hop) -> List<Size> {
+fn way_on(onward: Map<State, Hop>, first: Hop) -> List<Size> {
   var edges: List<Size> = [first.edge], here = first.to
   while onward.get(here) is some(hop) {
     edges.push(hop.edge)
@@ -147,7 +147,7 @@ fn length_of(route: [Edge]) -> Int { route.count(edge => edge.suspect is not non
 // Returns the shortest loop that begins with the suspect `first`.
 fn Tangle.route_from(self, edit search: graph.Search, first: Edge) -> List<Edge> {
   _ = @explore(edit search, first, Int.max_value())
-  [first] + way_to(search, state(first.from, true)).map(at => @edges[at])
+  [first] + way_to(search, first.loop_end()).map(at => @edges[at])
 }
 
 // Returns the length of the shortest loop that begins with the suspect `first`, if it's within the
@@ -156,26 +156,18 @@ fn Tangle.explore(self, edit search: graph.Search, first: Edge, limit: Int) -> I
   var found: Int? = none
 
   // allow(slow-guard): the list that's checked has one item.
-  search.start([graph.Step { to: state(first.to, false), cost: 1 }])
-  while search.next() is some((reached, length)) and length <= (found else limit) {
-    if reached == state(first.from, true) { found = length }
-    for at in @exits[reached / 2] {
+  search.start([graph.Step { to: first.loop_start().number(), cost: 1 }])
+  while search.next() is some((number, length)) and length <= (found else limit) {
+    reached = State.numbered(number)
+    if reached == first.loop_end() { found = length }
+    for at in @exits[reached.node] {
       edge = @edges[at]
-      step = graph.Step { to: edge.state_after(reached), cost: edge.length(), edge: u32(at) }
-      _ = search.relax(step)
+      next = edge.state_after(reached)
+      _ = search.relax(graph.Step { to: next.number(), cost: edge.length(), edge: u32(at) })
     }
   }
 
   found
-}
-
-// The search has two states for each node, since coming back without a climb isn't a loop.
-fn state(node: Size, has_climbed: Bool) -> Size {
-  2 * node + if has_climbed { 1 } else { 0 }
-}
-
-fn Edge.state_after(self, before: Size) -> Size {
-  state(@to, before % 2 == 1 or @move is :climb(_))
 }
 
 fn Edge.length(self) -> u32 {
