@@ -2,20 +2,34 @@
 // there's a search from each gate, and not from each link.
 part of loops
 
-// Where loops overlap, how many it takes to explain their links depends on the links' order. That
-// follows the entries that write them, but writing a link back mustn't add a loop. So the number
-// is taken from an order that only the links' ends decide. If it agrees, the written order is kept.
+// Returns the loops to show for the links that are on the tangle's shortest loops.
+//
+// Which links those are depends only on the tangle's shape. But `covering_loops` takes them in
+// order, and adds a loop for each one that has none yet, so where loops overlap, one order can need
+// more loops than another. The tangle has its links in the order of the entries that write them,
+// so writing a link back from an earlier entry can move it, and that mustn't change the number.
+//
+// So the number always comes from a second search, in an order that only the links' ends decide.
+// The first search's loops are still shown if there are as many, since they follow the sheets.
 fn Tangle.shortest_loops(self) -> List<Loop> {
   as_written = @covering_loops()
   blamed = blamed_links(as_written)
 
-  // There's no choice if one loop has all the links, or each link is a loop by itself.
-  if as_written.size == 1 or as_written.size == blamed.size { return as_written }
+  // In these two cases every order needs as many loops, so the second search can be skipped.
+  one_loop_has_all = as_written.size == 1
+  each_is_its_own_loop = as_written.size == blamed.size
+  if one_loop_has_all or each_is_its_own_loop { return as_written }
 
-  edges = @edges.filter(edge => edge.suspect is none or edge.crosses_any(blamed))
-  by_ends = tangles(@node_count(), edges.sorted_by(edge => edge.slots))
-    .flat_map(tangle => tangle.covering_loops())
+  by_ends = @covering_loops_by_ends(blamed)
   if by_ends.size == as_written.size { as_written } else { by_ends }
+}
+
+// Covers the blamed links again, with the edges in the order of their ends. The other suspects are
+// on no shortest loop, so they're left out, which may split the tangle.
+fn Tangle.covering_loops_by_ends(self, blamed: Set<Size>) -> List<Loop> {
+  edges = @edges.filter(edge => edge.suspect is none or edge.crosses_any(blamed))
+  smaller = tangles(@node_count(), edges.sorted_by(edge => edge.slots))
+  smaller.flat_map(tangle => tangle.covering_loops())
 }
 
 // Returns loops of the least length, which between them blame each link that's on any such loop.
