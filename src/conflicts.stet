@@ -1,6 +1,6 @@
 // Finds the parent claims that can't all be true.
 import ./chart { Parentage }
-import ./family { Family, tie_of }
+import ./family { Family, Tie, tie_of }
 
 // Two statements give one child different fathers, or different mothers.
 pub spec fn are_rivals(person_of: [Size], a: Parentage, b: Parentage) -> Bool {
@@ -81,7 +81,7 @@ pub fn mixed_roles(joined: Family) -> List<List<Parentage>> {
 }
 
 // Returns the ties between people that are part of either kind of conflict.
-pub fn disputed_ties(joined: Family) -> Set<Parentage> {
+pub fn disputed_ties(joined: Family) -> Set<Tie> {
   claim every stated in joined.chart.parentages {
     result.has(tie_of(joined.person_of, stated)) == is_disputed(joined, stated)
   }

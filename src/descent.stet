@@ -1,11 +1,10 @@
 // The lines of descent from each ancestor to the subjects.
 import big { Nat }
-import ./chart { Parentage }
-import ./family { Family, tie_of }
+import ./family { Family, Tie, tie_of }
 
 pub type Descent {
-  pub readonly ties_below: List<List<Parentage>>,  // for each person. A subject has none.
-  pub readonly line_counts: List<Nat>,             // for each person. A subject counts as one.
+  pub readonly ties_below: List<List<Tie>>,  // for each person. A subject has none.
+  pub readonly line_counts: List<Nat>,       // for each person. A subject counts as one.
 }
   claim is_by_parent(@ties_below)
   claim @line_counts.size == @ties_below.size
@@ -14,7 +13,7 @@ pub type Descent {
   }
 
 // Each tie is under its parent, once.
-pub spec fn is_by_parent(ties_below: [List<Parentage>]) -> Bool {
+pub spec fn is_by_parent(ties_below: [List<Tie>]) -> Bool {
   every person, ties in ties_below {
     every at, tie in ties {
       tie.parent == person
@@ -24,16 +23,16 @@ pub spec fn is_by_parent(ties_below: [List<Parentage>]) -> Bool {
   }
 }
 
-pub spec fn lines_through(ties: [Parentage], counts: [Nat]) -> Int {
+pub spec fn lines_through(ties: [Tie], counts: [Nat]) -> Int {
   if ties.size == 0 { 1 } else { ties.sum(tie => count_of_child(counts, tie)) }
 }
 
-pub spec fn count_of_child(counts: [Nat], tie: Parentage) -> Int {
+pub spec fn count_of_child(counts: [Nat], tie: Tie) -> Int {
   if counts.get(tie.child) is some(count) { count.value() } else { 0 }
 }
 
 // It has the tie of each statement on the sheets, and no others.
-pub spec fn has_the_ties(ties_below: [List<Parentage>], joined: Family) -> Bool {
+pub spec fn has_the_ties(ties_below: [List<Tie>], joined: Family) -> Bool {
   ties_below.size == joined.person_of.size
     and (every stated in joined.chart.parentages {
       ties_below[joined.person_of[stated.parent]].has(tie_of(joined.person_of, stated))
@@ -52,7 +51,7 @@ pub fn Descent.of(joined: Family) -> Descent {
   Descent { line_counts: count_lines(ties_below, joined), ties_below }
 }
 
-fn by_parent(ties: [Parentage], size: Size) -> List<List<Parentage>> {
+fn by_parent(ties: [Tie], size: Size) -> List<List<Tie>> {
   proved require every tie in ties {
     tie.child < size and tie.parent < size and ties.count_of(tie) == 1
   }
@@ -63,7 +62,7 @@ fn by_parent(ties: [Parentage], size: Size) -> List<List<Parentage>> {
     every tie in below { ties.has(tie) }
   }
 
-  var ties_below = List.filled(size, List<Parentage>())
+  var ties_below = List.filled(size, List<Tie>())
   for at, tie in ties {
     invariant every below in ties_below {
       every done in below { ties[..at].has(done) }
@@ -76,7 +75,7 @@ fn by_parent(ties: [Parentage], size: Size) -> List<List<Parentage>> {
 }
 
 // Counts each person's lines without following them.
-fn count_lines(ties_below: [List<Parentage>], joined: Family) -> List<Nat> {
+fn count_lines(ties_below: [List<Tie>], joined: Family) -> List<Nat> {
   proved require is_by_parent(ties_below) and has_the_ties(ties_below, joined)
 
   claim result.size == ties_below.size
@@ -128,7 +127,7 @@ fn count_lines(ties_below: [List<Parentage>], joined: Family) -> List<Nat> {
 }
 
 // The ties lead from the ancestor down, each from the child of the one before.
-pub spec fn leads_down(ties_below: [List<Parentage>], ancestor: Size, line: [Parentage]) -> Bool {
+pub spec fn leads_down(ties_below: [List<Tie>], ancestor: Size, line: [Tie]) -> Bool {
   every at, tie in line {
     ties_below.get(if at == 0 { ancestor } else { line[at - 1].child }) is some(ties)
       and ties.has(tie)
@@ -136,7 +135,7 @@ pub spec fn leads_down(ties_below: [List<Parentage>], ancestor: Size, line: [Par
 }
 
 // They go all the way to someone who has no child.
-pub spec fn is_line(ties_below: [List<Parentage>], ancestor: Size, line: [Parentage]) -> Bool {
+pub spec fn is_line(ties_below: [List<Tie>], ancestor: Size, line: [Tie]) -> Bool {
   leads_down(ties_below, ancestor, line)
     and line.last() is some(tie)
     and ties_below.get(tie.child) is some(ties)
@@ -144,10 +143,10 @@ pub spec fn is_line(ties_below: [List<Parentage>], ancestor: Size, line: [Parent
 }
 
 // A tie that's still to be followed, with the length of the line above it.
-data Fork { length: Size, tie: Parentage }
+data Fork { length: Size, tie: Tie }
 
 // Following the fork from the present line can lead to `other`.
-spec fn leads_to(fork: Fork, line: [Parentage], other: [Parentage]) -> Bool {
+spec fn leads_to(fork: Fork, line: [Tie], other: [Tie]) -> Bool {
   fork.length < other.size
     and fork.length <= line.size
     and other[fork.length] == fork.tie
@@ -155,12 +154,7 @@ spec fn leads_to(fork: Fork, line: [Parentage], other: [Parentage]) -> Bool {
 }
 
 // Each fork branches off the present line, none is there twice, and the lowest are last.
-spec fn are_open(
-  ties_below: [List<Parentage>],
-  ancestor: Size,
-  line: [Parentage],
-  pending: [Fork],
-) -> Bool {
+spec fn are_open(ties_below: [List<Tie>], ancestor: Size, line: [Tie], pending: [Fork]) -> Bool {
   every at, fork in pending {
     fork.length <= line.size
       and (fork.length == line.size or line[fork.length] != fork.tie)
@@ -178,7 +172,7 @@ spec fn lines_ahead(pending: [Fork], counts: [Nat]) -> Int {
 }
 
 // The first tie comes last, so that it's taken first.
-fn forks(ties: [Parentage], length: Size) -> List<Fork> {
+fn forks(ties: [Tie], length: Size) -> List<Fork> {
   claim every counts: List<Nat> {
     lines_ahead(result, counts) == ties.sum(tie => count_of_child(counts, tie))
   }
@@ -187,18 +181,18 @@ fn forks(ties: [Parentage], length: Size) -> List<Fork> {
 }
 
 // The claims of `each_line` are about the calls of this, so nothing else may call `visit`.
-fn pass_on<E>(line: [Parentage], visit: fn([Parentage]) fails E) { visit(line) }
+fn pass_on<E>(line: [Tie], visit: fn([Tie]) fails E) { visit(line) }
 
 // Passes each of an ancestor's lines to `visit`, as its ties from the ancestor down to a subject.
 // The lines can double with each generation, so only one is kept at a time.
-pub fn Descent.each_line<E>(self, ancestor: Size, visit: fn([Parentage]) fails E) {
+pub fn Descent.each_line<E>(self, ancestor: Size, visit: fn([Tie]) fails E) {
   claim before pass_on(passed, _) { is_line(@ties_below, ancestor, passed) }
   claim before pass_on(passed, _) {
     every pass_on(earlier, _) returned _ { earlier != passed }
   }
 
   claim if succeeds {
-    every wanted: List<Parentage> {
+    every wanted: List<Tie> {
       if is_line(@ties_below, ancestor, wanted) {
         any pass_on(passed, _) returned _ { passed == wanted }
       }
@@ -209,7 +203,7 @@ pub fn Descent.each_line<E>(self, ancestor: Size, visit: fn([Parentage]) fails E
     pass_on.calls.size == @line_counts[ancestor].value()
   }
 
-  var line = List<Parentage>(), pending = forks(@ties_below[ancestor], 0)
+  var line = List<Tie>(), pending = forks(@ties_below[ancestor], 0)
   while pending.pop() is some(fork) {
     invariant leads_down(@ties_below, ancestor, line)
       and are_open(@ties_below, ancestor, line, pending)
@@ -217,7 +211,7 @@ pub fn Descent.each_line<E>(self, ancestor: Size, visit: fn([Parentage]) fails E
       every open in pending { not leads_to(open, line, passed) }
     }
 
-    invariant every wanted: List<Parentage> {
+    invariant every wanted: List<Tie> {
       if is_line(@ties_below, ancestor, wanted) {
         (any open in pending { leads_to(open, line, wanted) })
           or any pass_on(passed, _) returned _ { passed == wanted }
@@ -235,14 +229,14 @@ pub fn Descent.each_line<E>(self, ancestor: Size, visit: fn([Parentage]) fails E
 }
 
 // The subject is no. 1. A father has twice their child's number, and a mother the next.
-pub spec fn ancestor_number(line: [Parentage]) -> Int {
+pub spec fn ancestor_number(line: [Tie]) -> Int {
   tie = line.first() else return 1
   2 * ancestor_number(line[1..]) + if tie.role is :father { 0 } else { 1 }
 }
 
 // Returns the number that a line's ancestor would have if all the sheets were one. In binary it's a
 // 1 for the subject, and then a 0 for each father and a 1 for each mother on the way up.
-pub fn number_on_one_sheet(line: [Parentage]) -> Nat {
+pub fn number_on_one_sheet(line: [Tie]) -> Nat {
   claim result.value() == ancestor_number(line)
 
   var limbs = List.filled(line.size / 64 + 1, u64(0))

@@ -1,6 +1,6 @@
 // Joins a chart's slots into people.
 import graph
-import ./chart { Chart, Link, Parentage }
+import ./chart { Chart, Link, Parentage, Role }
 import ./loops { Loop, blamed_links, find_loops, is_blamed, is_real }
 import ./merging { joins_only_linked, merge, respects }
 
@@ -147,23 +147,22 @@ pub fn Family.is_subject(self, person: Size) -> Bool {
   @generation[person] == 0
 }
 
+// One person is the father or the mother of another. A Parentage says that of two slots.
+pub data Tie { child: Size, parent: Size, role: Role }
+
 // What a sheet's statement about two slots says about their people.
-pub spec fn tie_of(person_of: [Size], stated: Parentage) -> Parentage {
-  Parentage { ..stated, child: person_of[stated.child], parent: person_of[stated.parent] }
+pub spec fn tie_of(person_of: [Size], stated: Parentage) -> Tie {
+  Tie { child: person_of[stated.child], parent: person_of[stated.parent], role: stated.role }
 }
 
-pub fn Family.between_people(self, stated: Parentage) -> Parentage {
+pub fn Family.between_people(self, stated: Parentage) -> Tie {
   claim result == tie_of(@person_of, stated)
 
-  Parentage {
-    child: @person_of[stated.child],
-    parent: @person_of[stated.parent],
-    role: stated.role,
-  }
+  Tie { child: @person_of[stated.child], parent: @person_of[stated.parent], role: stated.role }
 }
 
 // Who is whose parent. What several sheets repeat is here once.
-pub fn Family.ties(self) -> List<Parentage> {
+pub fn Family.ties(self) -> List<Tie> {
   claim every stated in @chart.parentages { result.has(tie_of(@person_of, stated)) }
   claim every tie in result {
     any stated in @chart.parentages { tie == tie_of(@person_of, stated) }

@@ -26,7 +26,7 @@ test "a tie that two sheets state is one tie" {
     "Sheet 2; 1. A; 2. B | same as sheet 1 no. 2",
   ])
 
-  expect joined.ties() == [Parentage { child: 0, parent: 1, role: :father }]
+  expect joined.ties() == [Tie { child: 0, parent: 1, role: :father }]
 }
 
 test "a refused link joins nobody" {
