@@ -82,11 +82,11 @@ pub spec fn is_written(slots: [Slot], link: Link) -> Bool {
   link.from < slots.size
     and link.to < slots.size
     and slots[link.from].references.has(link.reference)
-    and names(link.reference, slots[link.to].place)
+    and points_to(link.reference, slots[link.to].place)
     and if link.reply is some(reply) {
       link.from < link.to
         and slots[link.to].references.has(reply)
-        and names(reply, slots[link.from].place)
+        and points_to(reply, slots[link.from].place)
         and are_of_one_kind(reply, link.reference)
     }
 }
@@ -112,14 +112,14 @@ spec fn are_of_one_kind(a: Reference, b: Reference) -> Bool {
 pub spec fn is_missing(slots: [Slot], end: LooseEnd) -> Bool {
   end.from < slots.size
     and slots[end.from].references.has(end.reference)
-    and every slot in slots { not names(end.reference, slot.place) }
+    and every slot in slots { not points_to(end.reference, slot.place) }
 }
 
 pub spec fn missing_count(slots: [Slot], references: [Reference]) -> Int {
-  references.count(reference => every slot in slots { not names(reference, slot.place) })
+  references.count(reference => every slot in slots { not points_to(reference, slot.place) })
 }
 
-pub spec fn names(reference: Reference, place: Place) -> Bool {
+pub spec fn points_to(reference: Reference, place: Place) -> Bool {
   match reference {
     :continued_on(page) => place.sheet == page and place.number == 1
     :same_as(named) => place == named

@@ -146,7 +146,7 @@ pub spec fn is_line(ties_below: [List<Tie>], ancestor: Size, line: [Tie]) -> Boo
 data Fork { length: Size, tie: Tie }
 
 // Following the fork from the present line can lead to `other`.
-spec fn leads_to(fork: Fork, line: [Tie], other: [Tie]) -> Bool {
+spec fn can_reach(fork: Fork, line: [Tie], other: [Tie]) -> Bool {
   fork.length < other.size
     and fork.length <= line.size
     and other[fork.length] == fork.tie
@@ -208,12 +208,12 @@ pub fn Descent.each_line<E>(self, ancestor: Size, visit: fn([Tie]) fails E) {
     invariant leads_down(@ties_below, ancestor, line)
       and are_open(@ties_below, ancestor, line, pending)
     invariant every pass_on(passed, _) returned _ {
-      every open in pending { not leads_to(open, line, passed) }
+      every open in pending { not can_reach(open, line, passed) }
     }
 
     invariant every wanted: List<Tie> {
       if is_line(@ties_below, ancestor, wanted) {
-        (any open in pending { leads_to(open, line, wanted) })
+        (any open in pending { can_reach(open, line, wanted) })
           or any pass_on(passed, _) returned _ { passed == wanted }
       }
     }

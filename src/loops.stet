@@ -27,13 +27,13 @@ pub spec fn is_real(chart: Chart, found: Loop) -> Bool {
   found.stops.size == found.moves.size
     and found.moves.first() is some(:climb(_))
     and (every at, move in found.moves {
-      leads(chart, move, found.stops[at], found.stops.get(at + 1) else found.stops[0])
+      goes_between(chart, move, found.stops[at], found.stops.get(at + 1) else found.stops[0])
     })
     and (every later, stop in found.stops { not found.stops[..later].has(stop) })
     and every link in found.blamed { found.moves.has(:cross(link)) }
 }
 
-pub spec fn leads(chart: Chart, move: Move, from: Size, to: Size) -> Bool {
+pub spec fn goes_between(chart: Chart, move: Move, from: Size, to: Size) -> Bool {
   match move {
     :climb(up) => chart.parentages.has(up) and up.child == from and up.parent == to
     :cross(at) => chart.links.get(at) is some(link)
@@ -106,7 +106,7 @@ fn Loop.can_be_walked(self, chart: Chart, parentages: Set<Parentage>) -> Bool {
     }
 
     invariant every done in 0..at {
-      leads(chart, @moves[done], @stops[done], @stops.get(done + 1) else @stops[0])
+      goes_between(chart, @moves[done], @stops[done], @stops.get(done + 1) else @stops[0])
     }
 
     (from, to) = (@stops[at], @stops.get(at + 1) else @stops[0])

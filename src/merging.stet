@@ -31,7 +31,7 @@ pub fn merge(slot_count: Size, links: [Link]) -> List<Size> {
   var leader = List<Size>.filled_by(slot_count, slot => slot)
   spec var first: [Size] = leader  // Only the proof keeps each slot's answer so far.
   for at, link in links {
-    invariant leader.size == slot_count and leads_to(leader, first)
+    invariant leader.size == slot_count and ends_at_firsts(leader, first)
     invariant respects(first, links[..at])
     invariant joins_only_linked(first, links)
 
@@ -51,7 +51,7 @@ pub fn merge(slot_count: Size, links: [Link]) -> List<Size> {
 }
 
 // Whether following the leaders from each slot ends at that slot's `first`.
-spec fn leads_to(leader: [Size], first: [Size]) -> Bool {
+spec fn ends_at_firsts(leader: [Size], first: [Size]) -> Bool {
   leader.size == first.size and every slot in 0..leader.size {
     leader[slot] <= slot
       and first[slot] <= slot
@@ -63,9 +63,9 @@ spec fn leads_to(leader: [Size], first: [Size]) -> Bool {
 
 // Halves the path as it goes, to keep later searches short.
 fn find_first(edit leader: List<Size>, slot: Size, first: ProofOnly<List<Size>>) -> Size {
-  proved require slot < leader.size and leads_to(leader, first)
+  proved require slot < leader.size and ends_at_firsts(leader, first)
 
-  claim leads_to(leader, first) and result == first[slot]
+  claim ends_at_firsts(leader, first) and result == first[slot]
 
   var at = slot
   while leader[at] != at {

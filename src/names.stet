@@ -55,7 +55,7 @@ pub fn Names.of(name: [u8]) -> Names {
 }
 
 // Whether the others say all that these do, and perhaps more.
-pub fn Names.lead_to(self, others: Names) -> Bool {
+pub fn Names.are_implied_by(self, others: Names) -> Bool {
   not @is_forked and others.stem.starts_with(@stem)
 }
 
@@ -67,7 +67,7 @@ pub fn Names.fit(self, others: Names) -> Bool {
     }
   }
 
-  @lead_to(others) or others.lead_to(self)
+  @are_implied_by(others) or others.are_implied_by(self)
 }
 
 pub fn Names.together_with(self, others: Names) -> Names {
@@ -78,7 +78,7 @@ pub fn Names.together_with(self, others: Names) -> Names {
   claim result.is_forked == (@is_forked or others.is_forked or not are_in_line(@stem, others.stem))
   claim result.is_forked or result.stem == @stem or result.stem == others.stem
 
-  if @lead_to(others) { return others }
-  if others.lead_to(self) { return self }
+  if @are_implied_by(others) { return others }
+  if others.are_implied_by(self) { return self }
   Names { stem: @stem.common_prefix(others.stem), is_forked: true }
 }

@@ -1,7 +1,7 @@
 // What a refusal means to the people who wrote the sheets. These are only proofs.
 import ./chart { Chart }
 import ./family { Family }
-import ./loops { Loop, is_blamed, is_real, leads }
+import ./loops { Loop, is_blamed, is_real, goes_between }
 import ./merging { respects }
 
 // Whether `rank` gives each slot a number, and each parent a higher one than their child.

@@ -72,7 +72,7 @@ fn Trial.matches_above(edit self, child: Size) -> List<(Size, Size)> {
   for edit parent in @parents[child] { parent.person = @people.find(parent.person) }
   @parents[child] = Set.of(@parents[child]).keys()
 
-  // In this order, each parent comes right before all those that their names lead to.
+  // In this order, each parent comes right before all those whose names imply theirs.
   sorted = @parents[child].sorted_by(parent => {
     (parent.is_father, @names[parent.person].stem[..], @names[parent.person].is_forked)
   })
@@ -80,7 +80,7 @@ fn Trial.matches_above(edit self, child: Size) -> List<(Size, Size)> {
   var matches = List<(Size, Size)>(), vaguest = sorted.first() else return []
   for parent in sorted[1..] {
     if parent.is_father == vaguest.is_father
-        and @names[vaguest.person].lead_to(@names[parent.person]) {
+        and @names[vaguest.person].are_implied_by(@names[parent.person]) {
       matches.push((vaguest.person, parent.person))
     } else {
       vaguest = parent

@@ -1,8 +1,8 @@
 // Nothing is proved of the rounds, so what they suggest is tried here before anyone sees it.
-import ./chart { Chart, Link, names }
+import ./chart { Chart, Link, points_to }
 import ./family { Family, generations }
 import ./merging { merge, respects }
-import ./names as naming { Names, agree, covers, key }
+import ./names { Names, agree, covers, key }
 import ./refusals { puts_parents_higher, sound_charts_lose_no_link }
 
 // `after` has the same entries, and each of its references was there before or is one of `links`.
@@ -43,7 +43,7 @@ pub spec fn has_everyones_names(known: [Names], joined: Family) -> Bool {
 
 pub spec fn name_their_ends(links: [Link], chart: Chart) -> Bool {
   every link in links {
-    link.to < chart.slots.size and names(link.reference, chart.slots[link.to].place)
+    link.to < chart.slots.size and points_to(link.reference, chart.slots[link.to].place)
   }
 }
 
