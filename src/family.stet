@@ -15,8 +15,7 @@ pub type Family {
   claim @person_of.size == @chart.slots.size and @generation.size == @chart.slots.size
   claim every slot, person in @person_of { person <= slot and @person_of[person] == person }
 
-  // People are merged only through references, and by every one that isn't blamed for a loop.
-  claim joins_only_linked(@person_of, @chart.links)
+  // People are merged by every link that isn't blamed for a loop.
   claim every at, link in @chart.links {
     is_blamed(@loops, at) or @person_of[link.from] == @person_of[link.to]
   }
@@ -29,7 +28,7 @@ pub type Family {
   }
   claim every at in @refused { at < @chart.links.size }
 
-  // No chain of refused links makes two entries one person.
+  // They're merged only through links, and through none that's refused.
   claim joins_only_linked(@person_of, accepted_links(@chart.links, @person_of))
 
   claim every up in @chart.parentages {
