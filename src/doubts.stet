@@ -14,6 +14,8 @@ fn doubtful_reference(given: [Sheet], used: [Sheet]) -> Doubt? {
   proved require stand_for(used, given) and has_each_sheet_once(used)
   proved require every page in used { has_each_number_once(page.entries) }
 
+  claim if given.size == used.size { result is none }
+
   if given.size == used.size { return none }
 
   mentions = mentions_in(given)
