@@ -20,6 +20,10 @@ expect_text() {
 
 examples=$(dirname "$0")/../examples
 
+# README.md's first run.
+expect_exit 0 "$PROGRAM" "$examples"/siblings/*.txt
+diff "$examples/siblings.out" out
+
 expect_exit 0 "$PROGRAM" "$examples"/lind/*.txt
 diff "$examples/lind.out" out
 
@@ -37,7 +41,7 @@ cp "$examples/lind/2.txt" 'M\x{e4}rta.txt'
 expect_exit 0 "$PROGRAM" "$latin" 'M\x{e4}rta.txt'
 diff "$examples/lind.out" out
 
-# README.md's example of proofreading, from start to end.
+# README.md's example of proofreading, carried on until nothing is suggested.
 cp "$examples"/overlap/*.txt .
 write_at() { sed "s/^$1\\. .*/& | $2/" 2.txt > edited && mv edited 2.txt; }
 

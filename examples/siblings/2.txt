@@ -1,0 +1,3 @@
+Sheet 2
+1. Per Lind
+2. Nils Lind
