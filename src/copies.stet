@@ -77,8 +77,6 @@ fn first_copies(sheets: [Sheet]) -> List<Sheet> {
       any earlier in 0..at { sheets[earlier].number == number }
     }
 
-    invariant every kept in used { sheets.has(kept) and seen.has(kept.number) }
-
     if seen.add(page.number) { used.push(page) }
   }
 

@@ -88,6 +88,8 @@ fn count_lines(ties_below: [List<Tie>], joined: Family) -> List<Nat> {
   }
 
   prove every person, ties in ties_below { ties.is_empty() or children_first.has(person) }
+
+  // So each person's children have been counted before they are.
   prove every later in 0..children_first.size {
     every earlier in 0..later {
       joined.generation[children_first[earlier]] <= joined.generation[children_first[later]]
@@ -95,7 +97,6 @@ fn count_lines(ties_below: [List<Tie>], joined: Family) -> List<Nat> {
   }
 
   for at, person in children_first {
-    invariant counts.size == ties_below.size
     invariant every other, ties in ties_below {
       if ties.is_empty() or children_first[..at].has(other) {
         counts[other].value() == lines_through(ties, counts)

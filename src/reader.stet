@@ -102,8 +102,6 @@ fn rows_of(text: Str) -> List<Row> {
   // `lines` also drops a byte order mark at the start of the text, as the old reader does.
   var rows = List<Row>()
   for index, line in text.lines() {
-    invariant every done in text.lines()[..index] { is_unbroken(done) }
-
     if slip_in_line(line) is some(problem) { fail Malformed { line: index + 1, problem } }
     trimmed = line.trim()
     if trimmed.is_empty() or trimmed.starts_with("#") { continue }

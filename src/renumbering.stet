@@ -102,6 +102,7 @@ proof fn people_are_carried(change: Renumbering, before: Family, after: Family) 
     link_is_carried(change, before.chart, after.chart, link)
   }
 
+  // The statements are carried too, so the ranks from `after` put parents higher in `before`.
   statements_are_carried(change, before.chart, after.chart)
   sound_charts_lose_no_link(before, rank)
 }
